@@ -1,0 +1,33 @@
+// The only way to a player's stored rows. Each player has their own game, and shares nothing.
+import error
+import server/http
+import server/private_rows { Private, Reader }
+import server/saved_state { Tx }
+import ./game/loft { Loft }
+import ./state { State }
+
+// Who is asking. The field is private, so that handlers can't read a row themselves.
+pub check Player { reader: Reader }
+
+pub fn viewer_for(caller: http.SignedIn<Text>) -> Player {
+  claim result.reader.owner == caller.id
+
+  Player { reader: private_rows.read_as(caller.id) }
+}
+
+// Who a change is for, which a handler can't set.
+pub fn writer_for(tx: Tx) -> Player {
+  claim result.reader.owner == tx.user_id
+
+  Player { reader: private_rows.read_as(tx.user_id) }
+}
+
+// The player's loft, with every season up to `now` played out.
+pub fn Player.loft(self, state: State, now: Moment) -> Loft {
+  stored = error.found(state.lofts.get(@reader.owner))
+  error.found(stored.read(@reader)).at(now)
+}
+
+pub fn Player.save(self, edit state: State, take loft: Loft) {
+  state.lofts.put(@reader.owner, Private(@reader.owner, loft))
+}

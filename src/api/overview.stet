@@ -1,0 +1,17 @@
+// The loft at a glance.
+import json { Json }
+import server/http { Request, SignedIn }
+import server/verbs { Verbs }
+import ./views { DateView }
+import ./visit
+
+pub fn add_routes(edit router: http.Router<Text>) { router.read("GET /loft", show_loft) }
+
+data LoftView is Json { date: DateView, next_season_at: Moment }
+
+fn show_loft(caller: SignedIn<Text>, request: Request) -> LoftView {
+  visit.look(caller, request, loft => LoftView {
+    date: views.date(loft.season),
+    next_season_at: loft.calendar.end_of(loft.season),
+  })
+}

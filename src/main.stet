@@ -1,0 +1,57 @@
+// The Vinegar Loft's server. game/ has the game itself, as plain values, and api/ has the routes.
+// state.stet has the stored data, and access.stet is the only way to it. NOTES.md lists the rules
+// that must always hold, and README.md says what checks each.
+
+import cores
+import settings
+import system
+import server/auth
+import server/config
+import server/http
+import server/members
+import server/private_rows
+import server/saved_state
+import ./access
+import ./api/accounts
+import ./api/overview
+import ./game/calendar
+import ./state { database }
+
+// A stored row can only be read for its owner. That takes this claim and those in access.stet.
+claim never uses private_rows.read_as except [access.viewer_for, access.writer_for]
+
+fn add_routes(edit router: http.Router<Text>) {
+  accounts.add_routes(edit router)
+  overview.add_routes(edit router)
+  router.health("/healthz", () => true)
+}
+
+fn sign_in(request: http.SignInRequest) -> auth.SignIn<Text> {
+  members.identify_caller(request, database.members())
+}
+
+// README.md lists the settings.
+fn main() {
+  system.private_file_modes()  // so that this machine's other users can't read what it saves
+  host = settings.host("HOST") else "127.0.0.1"
+  port = settings.port("PORT") else 8080
+  season_seconds = settings.int("SEASON_SECONDS", 1, calendar.max_season_seconds) else 3600
+  http_config = http.Config { max_body: 65_536 }
+
+  // Check the settings first, since opening the data may upgrade it, and that can't be undone.
+  http_config.validate(host)
+  with saved_state.Store = database.open(),
+      settings.Given = settings.give(accounts.Pace { season_seconds }) {
+    cores.each(config.core_count(port), _ => {
+      http.serve(
+        host,
+        port,
+        http_config,
+        sign_in,
+        http.coded_errors,
+        add_routes,
+        store: database.upkeep(),
+      )
+    })
+  }
+}

@@ -1,0 +1,70 @@
+// These tests run the real server on a simulated network, disk and clock.
+import tasks
+import server/access_test { Customer }
+import server/request_search
+import server/scenarios {
+  Reply, TestClient, anonymous, as_user, day, kill, move_clock, start, wait,
+}
+
+fn with_server(scenario: fn()) { scenarios.run(main, scenario) }
+
+fn sign_up(name: Str) -> TestClient {
+  as_user(name).with_login(anonymous().post("/join", "name={name}&password={name}+password", :form))
+}
+
+fn log_in(name: Str) -> TestClient {
+  as_user(name)
+    .with_login(anonymous().post("/login", "name={name}&password={name}+password", :form))
+}
+
+test "seasons pass from the moment of joining, even while the server is down" with scenarios {
+  with_server(() => {
+    ann = sign_up("ann")
+    expect ann.get("/loft").json_at("date") == `{"year":7,"season":"spring"}`
+    kill()
+    move_clock(5h)
+    start([])
+    expect ann.get("/loft").json_at("date") == `{"year":8,"season":"summer"}`
+    expect anonymous().get("/loft").status() == 401
+  })
+}
+
+test "a new length of season applies only to new players" with scenarios {
+  with_server(() => {
+    ann = sign_up("ann")
+    kill()
+    start(["SEASON_SECONDS=900"])
+    bo = sign_up("bo")
+    move_clock(1h)
+    expect ann.get("/loft").json_at("date") == `{"year":7,"season":"summer"}`
+    expect bo.get("/loft").json_at("date") == `{"year":8,"season":"spring"}`
+  })
+}
+
+// The next two tests find each route by themselves. If one of them can't make a request work,
+// send that route one here.
+fn set_up_customer(name: Str) -> Customer {
+  (owner, spare) = (sign_up(name), log_in(name))
+  Customer { people: [owner], leavers: [(spare, spare.new_request("POST", "/logout", ""))] }
+}
+
+// This fails if one customer can see or change another's data.
+test "each route keeps customers apart" with scenarios {
+  set_time_limit(5m)
+  access_test.run(with_server, set_up_customer)
+}
+
+// This sends thousands of generated requests, and fails if one breaks a rule in state.stet, causes
+// a panic or gets a 500.
+test "no sequence of requests breaks a rule" (seed: request_search.Seed) with scenarios {
+  request_search.run(with_server, seed, set_up_customer)
+}
+
+test "an old session needs the password to delete the account" with scenarios {
+  with_server(() => {
+    ann = sign_up("ann")
+    wait(day)
+    expect ann.delete("/me").status() == 403
+    expect ann.call("DELETE", "/me", `{"password":"ann password"}`).status() == 204
+  })
+}
