@@ -1,18 +1,86 @@
 // One player's whole game. Nothing here reads a clock or a disk.
-import server/store
-import ./calendar { Calendar, Season }
+part proofs/checking_in
 
-pub type Loft { pub readonly calendar: Calendar, pub readonly season: Season }
+import server/store
+import ./blend { Drops, drops_per_liter }
+import ./calendar { Calendar, Season }
+import ./cellar { BarrelIndex, Cellar }
+import ./wood { Wood }
+
+pub type Loft {
+  pub readonly calendar: Calendar,
+  pub readonly season: Season,
+  pub readonly cellar: Cellar,
+}
+
 pub Loft is store.Row
 pub Loft is Equal
 
-// The loft that a new player takes over.
+const inherited_barrels: List<Wood> = [:oak, :chestnut, :acacia, :oak]
+
+// What the preserver pressed in her six years: the season, the barrel and the liters.
+const inherited_pressings: List<(Season, BarrelIndex, Size)> = [
+  (2, 0, 20),
+  (6, 0, 10),
+  (10, 1, 18),
+  (13, 1, 12),
+  (18, 2, 18),
+  (19, 2, 12),
+]
+
+// The loft that a new player takes over, which has something to bottle on their first visit.
 pub fn Loft.inherited(dates: Calendar) -> Loft {
-  Loft { calendar: dates, season: calendar.arrival }
+  var loft = Loft { calendar: dates, season: 0, cellar: Cellar() }
+  for made_of in inherited_barrels { loft.cellar.add_barrel(made_of) }
+  for (season, into, liters) in inherited_pressings {
+    loft = loft.in_season(season)
+    loft.fill(into, liters * drops_per_liter) catch _ { panic("her pressings fit") }
+  }
+
+  loft.in_season(calendar.arrival)
 }
 
 // The loft as it stands at `now`. If the clock has been set back, it waits for it to catch up.
-pub fn Loft.at(take self, now: Moment) -> Loft {
-  @season = max(@season, @calendar.season_at(now))
+pub fn Loft.at(take self, now: Moment) -> Loft { @in_season(@calendar.season_at(now)) }
+
+// A loft that was brought up to date at some time in between ends up exactly like one that wasn't.
+// The calls that don't return need tallies near 2^56 drops, which is billions of harvests.
+pub proof fn checking_in_changes_nothing(loft: Loft, visit: Moment, end: Moment) {
+  require visit <= end
+  claim if loft.at(visit) returns seen
+      and seen.at(end) returns visited
+      and loft.at(end) returns left_alone {
+    identical(visited, left_alone)
+  }
+
+  waiting_in_two_parts(loft, loft.calendar.season_at(visit), loft.calendar.season_at(end))
+}
+
+fn Loft.in_season(take self, season: Season) -> Loft {
+  claim identical(after_waiting(old self, season), some(result))
+  claim identical(result.calendar, old @calendar)
+
+  while @season < season {
+    invariant identical(after_waiting(self, season), after_waiting(old self, season))
+    invariant identical(@calendar, old @calendar)
+
+    // Nothing happens in a dry cellar, so the rest of a long absence costs nothing.
+    if @cellar.is_dry() { @season = season } else { self = @next_season() }
+  }
+
   self
+}
+
+fn Loft.next_season(take self) -> Loft {
+  claim result.season == old @season + 1
+  claim identical(result.calendar, old @calendar)
+
+  @cellar.mature(@season)
+  @season += 1
+  self
+}
+
+// Presses this season's fruit into a barrel. With no amount, it presses as much as it can.
+pub fn Loft.fill(edit self, into: BarrelIndex, wanted: Drops?) {
+  _ = @cellar.press(into, @season, wanted)
 }
