@@ -13,6 +13,8 @@ import server/private_rows
 import server/saved_state
 import ./access
 import ./api/accounts
+import ./api/barrels
+import ./api/books
 import ./api/overview
 import ./game/calendar
 import ./state { database }
@@ -23,6 +25,8 @@ claim never uses private_rows.read_as except [access.viewer_for, access.writer_f
 fn add_routes(edit router: http.Router<Text>) {
   accounts.add_routes(edit router)
   overview.add_routes(edit router)
+  barrels.add_routes(edit router)
+  books.add_routes(edit router)
   router.health("/healthz", () => true)
 }
 

@@ -5,6 +5,7 @@ import server/request_search
 import server/scenarios {
   Reply, TestClient, anonymous, as_user, day, kill, move_clock, start, wait,
 }
+import server/two_worlds
 
 fn with_server(scenario: fn()) { scenarios.run(main, scenario) }
 
@@ -41,7 +42,46 @@ test "a new length of season applies only to new players" with scenarios {
   })
 }
 
-// The next two tests find each route by themselves. If one of them can't make a request work,
+test "a barrel is filled from the season's harvest, and matures" with scenarios {
+  with_server(() => {
+    ann = sign_up("ann")
+    expect ann.post("/barrels/4/fill", `{"liters":10}`).json_at("vinegar.blend")
+      == `[{"harvest":{"year":7,"fruit":"strawberry"},"age_years":0.00,"ml":10000.00}]`
+
+    move_clock(1h)
+    mixed = ann.post("/barrels/4/fill", `{"liters":5}`)
+    expect mixed.json_at("ml") == "14975.00"
+    expect mixed.json_at("vinegar.fruit_percent") == `{"strawberry":66.61,"cherry":33.38}`
+    expect mixed.int_at("vinegar.flavor.vanilla") == 1
+    expect ann.post("/barrels/4/fill", `{}`).json_at("ml") == "30000.00"
+    expect ann.get("/harvests").json_at("harvests.1.evaporated_ml") == "25.00"
+  })
+}
+
+test "a fill that's refused says why, and changes nothing" with scenarios {
+  with_server(() => {
+    ann = sign_up("ann")
+    before = ann.get("/loft").body
+    expect ann.post("/barrels/1/fill", `{"liters":10}`).text_at("error") == "barrel_too_full"
+    expect ann.post("/barrels/5/fill", `{}`).status() == 404
+    expect ann.post("/barrels/0/fill", `{}`).status() == 404
+    expect ann.post("/barrels/4/fill", `{"liters":0}`).status() == 400
+    expect ann.get("/loft").body == before
+  })
+}
+
+test "the harvests come in pages, newest first" with scenarios {
+  with_server(() => {
+    ann = sign_up("ann")
+    first = ann.get("/harvests?limit=3")
+    expect first.json_at("harvests.0.harvest") == `{"year":5,"fruit":"quince"}`
+    second = ann.get("/harvests?limit=3&before={first.int_at("next")}")
+    expect [0, 1, 2].map(at => second.int_at("harvests.{at}.harvest.year")) == [3, 2, 1]
+    expect not second.body.contains("next")
+  })
+}
+
+// The next three tests find each route by themselves. If one of them can't make a request work,
 // send that route one here.
 fn set_up_customer(name: Str) -> Customer {
   (owner, spare) = (sign_up(name), log_in(name))
@@ -58,6 +98,17 @@ test "each route keeps customers apart" with scenarios {
 // a panic or gets a 500.
 test "no sequence of requests breaks a rule" (seed: request_search.Seed) with scenarios {
   request_search.run(with_server, seed, set_up_customer)
+}
+
+test "nobody else can tell what Ann does in her loft" with scenarios {
+  two_worlds.run(with_server, worlds => {
+    (ann, bo) = (set_up_customer("ann").people[0], set_up_customer("bo").people[0])
+    _ = worlds.secretly(
+      owner: ann,
+      outsiders: [bo, anonymous()],
+      () => ann.post("/barrels/4/fill", `{"liters":3}`),
+    )
+  })
 }
 
 test "an old session needs the password to delete the account" with scenarios {

@@ -2,16 +2,26 @@
 import json { Json }
 import server/http { Request, SignedIn }
 import server/verbs { Verbs }
-import ./views { DateView }
+import ./barrels { BarrelView }
+import ./views { DateView, HarvestView, Milliliters }
 import ./visit
 
 pub fn add_routes(edit router: http.Router<Text>) { router.read("GET /loft", show_loft) }
 
-data LoftView is Json { date: DateView, next_season_at: Moment }
+data LoftView is Json {
+  date: DateView,
+  next_season_at: Moment,
+  harvest: HarvestView,
+  crop_left_ml: Milliliters,
+  barrels: List<BarrelView>,
+}
 
 fn show_loft(caller: SignedIn<Text>, request: Request) -> LoftView {
   visit.look(caller, request, loft => LoftView {
     date: views.date(loft.season),
     next_season_at: loft.calendar.end_of(loft.season),
+    harvest: views.harvest(loft.season),
+    crop_left_ml: views.milliliters(loft.cellar.crop_left(loft.season)),
+    barrels: List.filled_by(loft.cellar.barrels.size, index => barrels.view(loft, index)),
   })
 }
