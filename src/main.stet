@@ -15,6 +15,7 @@ import ./access
 import ./api/accounts
 import ./api/barrels
 import ./api/books
+import ./api/bottles
 import ./api/overview
 import ./game/calendar
 import ./state { database }
@@ -27,6 +28,7 @@ fn add_routes(edit router: http.Router<Text>) {
   overview.add_routes(edit router)
   barrels.add_routes(edit router)
   books.add_routes(edit router)
+  bottles.add_routes(edit router)
   router.health("/healthz", () => true)
 }
 

@@ -81,10 +81,55 @@ test "the harvests come in pages, newest first" with scenarios {
   })
 }
 
+test "a bottle carries its barrel's mixture of years, and doesn't change" with scenarios {
+  with_server(() => {
+    ann = sign_up("ann")
+    made = ann.post("/barrels/1/bottle", `{"bottles":3}`)
+    expect [0, 1].map(at => made.int_at("bottles.0.vinegar.blend.{at}.harvest.year")) == [1, 2]
+    expect made.json_at("bottles.0.vinegar.youngest_years") == "4.50"
+
+    move_clock(day)
+    expect ann.get("/bottles/1").body == made.json_at("bottles.0")
+    expect ann.get("/bottles/4").status() == 404
+    expect ann.get("/bottles?limit=2").int_at("next") == 2
+    expect ann.get("/bottles?before=2").json_at("bottles") == "[{made.json_at("bottles.0")}]"
+  })
+}
+
+fn bottle_one(client: TestClient, attempt: Int) -> Reply {
+  client.with_header("idempotency-key", "key-{attempt}").post("/barrels/1/bottle", `{"bottles":1}`)
+}
+
+test "whatever fails, an acknowledged bottle is kept and a retry doesn't draw twice"
+    with scenarios {
+  with_server(() => {
+    ann = sign_up("ann")
+    move_clock(2h)
+    replies = simulate(() => tasks.map_index(3, attempt => bottle_one(ann, attempt)))
+    for reply in replies {
+      if reply.end is not :status(201) { continue }
+      expect ann.get("/bottles/{reply.int_at("bottles.0.number")}").body
+        == reply.json_at("bottles.0")
+    }
+
+    retries = tasks.map_index(3, attempt => bottle_one(ann, attempt))
+    expect retries.all(reply => reply.status() == 201)
+    expect ann.get("/loft").int_at("bottles_on_rack") == 3
+  })
+}
+
 // The next three tests find each route by themselves. If one of them can't make a request work,
 // send that route one here.
 fn set_up_customer(name: Str) -> Customer {
   (owner, spare) = (sign_up(name), log_in(name))
+
+  // Every loft starts the same and numbers its own barrels and bottles. So each customer bottles in
+  // a different order, or their own bottles couldn't be told from a leak.
+  for turn in 0..3 {
+    source = (name.size + turn) % 3 + 1
+    expect owner.post("/barrels/{source}/bottle", `{"bottles":6}`).status() == 201
+  }
+
   Customer { people: [owner], leavers: [(spare, spare.new_request("POST", "/logout", ""))] }
 }
 
@@ -100,6 +145,8 @@ test "no sequence of requests breaks a rule" (seed: request_search.Seed) with sc
   request_search.run(with_server, seed, set_up_customer)
 }
 
+// The set-up has to make a move. If Ann's is the server's only one, the two worlds use up simulated
+// random numbers differently, and a later login gets a different token in each.
 test "nobody else can tell what Ann does in her loft" with scenarios {
   two_worlds.run(with_server, worlds => {
     (ann, bo) = (set_up_customer("ann").people[0], set_up_customer("bo").people[0])

@@ -13,6 +13,7 @@ data LoftView is Json {
   next_season_at: Moment,
   harvest: HarvestView,
   crop_left_ml: Milliliters,
+  bottles_on_rack: Int,
   barrels: List<BarrelView>,
 }
 
@@ -22,6 +23,7 @@ fn show_loft(caller: SignedIn<Text>, request: Request) -> LoftView {
     next_season_at: loft.calendar.end_of(loft.season),
     harvest: views.harvest(loft.season),
     crop_left_ml: views.milliliters(loft.cellar.crop_left(loft.season)),
+    bottles_on_rack: loft.cellar.rack.size,
     barrels: List.filled_by(loft.cellar.barrels.size, index => barrels.view(loft, index)),
   })
 }

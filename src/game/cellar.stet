@@ -3,18 +3,39 @@
 import server/store
 import ./barrel { Barrel, Vinegar }
 import ./blend { Blend, Drops, Harvest }
+import ./bottle { Bottle, BottleNumber, bottle_size }
 import ./calendar { Season }
 import ./orchard
 import ./refusal { Refusal }
 import ./wood { Flavor, Wood }
 
+pub const rack_size = 200
+
+pub type BottleCount = Int where 1 <= it <= rack_size
+
 pub type Cellar {
   pub readonly barrels: List<Barrel>,
+  pub readonly rack: List<Bottle>,
+  pub readonly bottles_made: Size,
   pub readonly pressed: Blend,  // All that has ever come in.
   pub readonly evaporated: Blend,
 }
   claim every method {
     every harvest: Harvest { @unaccounted(harvest) == (old self).unaccounted(harvest) }
+  }
+
+  // No two bottles share a number.
+  claim every racked in @rack { racked.number <= @bottles_made }
+  // allow(slow-guard): the rack has at most 200 bottles
+  claim every i, racked in @rack {
+    every earlier in @rack[..i] { earlier.number < racked.number }
+  }
+
+  // A bottle never changes, and never comes back once it has left the rack.
+  claim every method {
+    @bottles_made >= old @bottles_made and every racked in @rack {
+      racked.number > old @bottles_made or any was in old @rack { identical(was, racked) }
+    }
   }
 
 pub Cellar is store.Row
@@ -25,6 +46,7 @@ pub Cellar is Equal
 pub spec fn Cellar.unaccounted(self, harvest: Harvest) -> Int {
   @pressed.drops_of(harvest)
     - @barrels.sum(cask => cask.drops_of(harvest))
+    - @rack.sum(racked => racked.drops_of(harvest))
     - @evaporated.drops_of(harvest)
 }
 
@@ -34,7 +56,13 @@ pub type BarrelIndex = Size
 pub fn Cellar.new() -> Cellar {
   claim every harvest: Harvest { result.unaccounted(harvest) == 0 }
 
-  Cellar { barrels: [], pressed: Blend.empty(), evaporated: Blend.empty() }
+  Cellar {
+    barrels: [],
+    rack: [],
+    bottles_made: 0,
+    pressed: Blend.empty(),
+    evaporated: Blend.empty(),
+  }
 }
 
 pub fn Cellar.add_barrel(edit self, made_of: Wood) { @barrels.push(Barrel(made_of)) }
@@ -69,3 +97,23 @@ pub fn Cellar.mature(edit self, season: Season) {
 }
 
 pub fn Cellar.is_dry(self) -> Bool { @barrels.all(cask => cask.volume() == 0) }
+
+pub fn Cellar.rack_room(self) -> Size { rack_size - @rack.size }
+
+pub fn Cellar.racked(self, number: Size) -> read Bottle? {
+  @rack.first_where(racked => racked.number == number)
+}
+
+// Each bottle is a draw of its own, so its label is exact to the drop.
+pub fn Cellar.fill_bottles(edit self, source: BarrelIndex, count: BottleCount, season: Season) {
+  volume = @barrels.get(source)?.volume() else fail Refusal.no_such_barrel
+  if count * bottle_size > volume { fail Refusal.not_enough_vinegar }
+  if count > @rack_room() { fail Refusal.rack_full }
+  for _ in 0..count { @fill_bottle(source, season) }
+}
+
+fn Cellar.fill_bottle(edit self, source: BarrelIndex, season: Season) {
+  vinegar = @barrels[source].draw(bottle_size)
+  @bottles_made += 1
+  @rack.push(Bottle { number: @bottles_made, barrel_index: source, bottled: season, vinegar })
+}

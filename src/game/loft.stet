@@ -4,7 +4,7 @@ part proofs/checking_in
 import server/store
 import ./blend { Drops, drops_per_liter }
 import ./calendar { Calendar, Season }
-import ./cellar { BarrelIndex, Cellar }
+import ./cellar { BarrelIndex, BottleCount, Cellar }
 import ./wood { Wood }
 
 pub type Loft {
@@ -83,4 +83,8 @@ fn Loft.next_season(take self) -> Loft {
 // Presses this season's fruit into a barrel. With no amount, it presses as much as it can.
 pub fn Loft.fill(edit self, into: BarrelIndex, wanted: Drops?) {
   _ = @cellar.press(into, @season, wanted)
+}
+
+pub fn Loft.fill_bottles(edit self, source: BarrelIndex, count: BottleCount) {
+  @cellar.fill_bottles(source, count, @season)
 }

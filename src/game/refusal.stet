@@ -1,7 +1,9 @@
 // Why the game may refuse a player's move, and what they're told.
 
-pub table Refusal | status: u16 | message: Literal {
-  no_such_barrel  | 404         | "You have no such barrel."
-  barrel_too_full | 409         | "That barrel hasn't the room."
-  crop_used_up    | 409         | "There isn't enough left of this season's crop."
+pub table Refusal    | status: u16 | message: Literal {
+  no_such_barrel     | 404         | "You have no such barrel."
+  barrel_too_full    | 409         | "That barrel hasn't the room."
+  crop_used_up       | 409         | "There isn't enough left of this season's crop."
+  not_enough_vinegar | 409         | "That barrel won't fill so many bottles."
+  rack_full          | 409         | "The rack hasn't the room. Sell some bottles first."
 }

@@ -1,0 +1,55 @@
+// Bottling by hand, and reading labels.
+import error
+import json { Json }
+import server/http { Request, Response, SignedIn }
+import server/verbs { Verbs }
+import /src/game/bottle { Bottle, BottleNumber }
+import /src/game/cellar { BottleCount }
+import ./barrels { BarrelNumber }
+import ./paging { Paging }
+import ./views { DateView, VinegarView }
+import ./visit
+
+pub fn add_routes(edit router: http.Router<Text>) {
+  router.write("POST /barrels/:number/bottle", fill_bottles)
+  router.read("GET /bottles", list_rack)
+  router.read("GET /bottles/:number", show_label)
+}
+
+data LabelView is Json { number: Int, barrel: Int, bottled: DateView, vinegar: VinegarView }
+
+fn label(filled: Bottle) -> LabelView {
+  LabelView {
+    number: filled.number,
+    barrel: filled.barrel_index + 1,
+    bottled: views.date(filled.bottled),
+    vinegar: views.vinegar(filled.vinegar, filled.bottled),
+  }
+}
+
+data LabelsView is Json { bottles: List<LabelView>, next: Size? = none }
+data Bottling is Json { bottles: BottleCount }
+
+fn fill_bottles(
+  caller: SignedIn<Text>,
+  request: Request,
+  number: BarrelNumber,
+  asked: Bottling,
+) -> Response {
+  visit.play(caller, request, loft => {
+    loft.fill_bottles(number - 1, asked.bottles)
+    http.json_of(201, LabelsView { bottles: loft.cellar.rack.last_items(asked.bottles).map(label) })
+  })
+}
+
+fn list_rack(caller: SignedIn<Text>, request: Request, wanted: Paging) -> LabelsView {
+  visit.look(caller, request, loft => {
+    page = wanted.pick(loft.cellar.rack.map(racked => Size(racked.number)))
+    labels = page.numbers.filter_map(number => label(try loft.cellar.racked(number)))
+    LabelsView { bottles: labels, next: page.next }
+  })
+}
+
+fn show_label(caller: SignedIn<Text>, request: Request, number: BottleNumber) -> LabelView {
+  error.found(visit.look(caller, request, loft => loft.cellar.racked(number).map(label)))
+}

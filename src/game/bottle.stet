@@ -1,0 +1,14 @@
+// A bottle and its label. Glass doesn't age vinegar, so it stays as it was when it was bottled.
+import ./barrel { Vinegar }
+import ./blend { Drops, Harvest, drops_per_liter }
+import ./calendar { Season }
+
+pub const bottle_size: Drops = drops_per_liter / 4
+
+// Each loft numbers its bottles from 1.
+pub type BottleNumber = Size where it >= 1
+
+pub data Bottle { number: BottleNumber, barrel_index: Size, bottled: Season, vinegar: Vinegar }
+  where vinegar.blend.volume == bottle_size
+
+pub fn Bottle.drops_of(self, harvest: Harvest) -> Drops { @vinegar.blend.drops_of(harvest) }
