@@ -3,6 +3,7 @@ import error
 import server/http
 import server/private_rows { Private, Reader }
 import server/saved_state { Tx }
+import ./game/journal { Record }
 import ./game/loft { Loft }
 import ./state { State }
 
@@ -29,5 +30,14 @@ pub fn Player.loft(self, state: State, now: Moment) -> Loft {
 }
 
 pub fn Player.save(self, edit state: State, take loft: Loft) {
-  state.lofts.put(@reader.owner, Private(@reader.owner, loft))
+  owner = @reader.owner
+  loft.file_records(
+    (number, record) => state.records.insert((owner, number), Private(owner, record))
+  )
+  state.lofts.put(owner, Private(owner, loft))
+}
+
+pub fn Player.filed_record(self, state: State, number: Size) -> Record {
+  stored = state.records.get((@reader.owner, number)) else panic("a filed record is in the table")
+  stored.read(@reader) else panic("a record is filed under its owner")
 }

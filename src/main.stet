@@ -11,12 +11,14 @@ import server/http
 import server/members
 import server/private_rows
 import server/saved_state
+import server/saved_state_disk
 import ./access
 import ./api/accounts
 import ./api/barrels
 import ./api/books
 import ./api/bottles
 import ./api/overview
+import ./api/records
 import ./game/calendar
 import ./state { database }
 
@@ -29,6 +31,7 @@ fn add_routes(edit router: http.Router<Text>) {
   barrels.add_routes(edit router)
   books.add_routes(edit router)
   bottles.add_routes(edit router)
+  records.add_routes(edit router)
   router.health("/healthz", () => true)
 }
 
@@ -46,7 +49,7 @@ fn main() {
 
   // Check the settings first, since opening the data may upgrade it, and that can't be undone.
   http_config.validate(host)
-  with saved_state.Store = database.open(),
+  with saved_state.Store = saved_state_disk.open(database),
       settings.Given = settings.give(accounts.Pace { season_seconds }) {
     cores.each(config.core_count(port), _ => {
       http.serve(

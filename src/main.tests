@@ -3,8 +3,10 @@ import tasks
 import server/access_test { Customer }
 import server/request_search
 import server/scenarios {
-  Reply, TestClient, anonymous, as_user, day, kill, move_clock, start, wait,
+  Reply, TestClient, anonymous, as_user, becomes_true, day, kill, move_clock, start, stored_rows,
+  wait,
 }
+import server/scenarios_disk { disk_store_rows }
 import server/two_worlds
 
 fn with_server(scenario: fn()) { scenarios.run(main, scenario) }
@@ -96,6 +98,25 @@ test "a bottle carries its barrel's mixture of years, and doesn't change" with s
   })
 }
 
+test "records read the same before and after a move saves them" with scenarios {
+  with_server(() => {
+    ann = sign_up("ann")
+    _ = ann.post("/barrels/4/fill", `{"liters":10}`)
+    move_clock(3h)
+    unsaved = ann.get("/records")
+    expect unsaved.int_at("records.size") == 4
+    expect unsaved.text_at("records.3.text") == "Pressed 10,000 ml of strawberry into barrel 4."
+
+    _ = ann.post("/barrels/1/bottle", `{"bottles":2}`)
+    kill()
+    start([])
+    latest = ann.get("/records?limit=1")
+    expect latest.text_at("records.0.text") == "Filled bottles 1 to 2 from barrel 1."
+    expect ann.get("/records?before={latest.int_at("next")}").body == unsaved.body
+    expect ann.get("/records?before=0").body == `{"records":[]}`
+  })
+}
+
 fn bottle_one(client: TestClient, attempt: Int) -> Reply {
   client.with_header("idempotency-key", "key-{attempt}").post("/barrels/1/bottle", `{"bottles":1}`)
 }
@@ -161,8 +182,14 @@ test "nobody else can tell what Ann does in her loft" with scenarios {
 test "an old session needs the password to delete the account" with scenarios {
   with_server(() => {
     ann = sign_up("ann")
+    _ = ann.post("/barrels/1/bottle", `{"bottles":1}`)
+    expect disk_store_rows("records").size == 1
     wait(day)
     expect ann.delete("/me").status() == 403
     expect ann.call("DELETE", "/me", `{"password":"ann password"}`).status() == 204
+    expect becomes_true(
+      1m,
+      () => ["lofts", "records"].all(name => disk_store_rows(name).is_empty()),
+    )
   })
 }

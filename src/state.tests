@@ -15,6 +15,21 @@ fn new_loft() -> Loft { Loft.inherited(Calendar(Moment.epoch(), 60)) }
 
 fn add_player(edit state: State, player: Str) {
   state.lofts.put(player, Private(player, new_loft()))
+  add_record(edit state, player, 1, 500)
+}
+
+fn add_record(edit state: State, player: Str, number: Int, drops: Size) {
+  state.records.put((player, number), Private(player, Record {
+    season: 0,
+    event: :evaporated(drops),
+  }))
+}
+
+test "history can only be added to, and only by its player" {
+  expect is_allowed("ann", state => add_record(edit state, "ann", 2, 7))
+  expect not is_allowed("bo", state => add_record(edit state, "ann", 2, 7))
+  expect not is_allowed("ann", state => add_record(edit state, "ann", 1, 7))
+  expect not is_allowed("ann", state => state.records.remove(("ann", 1)))
 }
 
 test "a player can change only their own loft" {
@@ -28,6 +43,8 @@ test "a player can change only their own loft" {
 test "a removed player's game is deleted, and nobody else's is" {
   var state = State {}, tx = saved_state.fake_tx("ann", Moment.epoch())
   for player in ["ann", "bo"] { add_player(edit state, player) }
-  state.remove_member(edit tx, "ann")
+  for number in 2..2500 { add_record(edit state, "ann", number, 7) }
+  while state.remove_member(edit tx, "ann") {}
+  expect state.records.all().keys() == [("bo", 1)]
   expect state.lofts.all().keys() == ["bo"]
 }

@@ -17,3 +17,11 @@ pub fn Paging.pick(self, numbers: [Size]) -> Page {
     next: if earlier.size > latest.size { latest[0] } else { none },
   }
 }
+
+// Picks one page from the numbers 1 to `count`.
+pub fn Paging.count_down_from(self, count: Size) -> Page {
+  last = if @before is some(end) { min(count, max(end - 1, 0)) } else { count }
+
+  // One more than a page's worth shows whether there's another page.
+  @pick(List.filled_by(min(last, @limit + 1), back => Size(last - back)))
+}

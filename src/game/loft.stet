@@ -5,12 +5,14 @@ import server/store
 import ./blend { Drops, drops_per_liter }
 import ./calendar { Calendar, Season }
 import ./cellar { BarrelIndex, BottleCount, Cellar }
+import ./journal { Journal, Record }
 import ./wood { Wood }
 
 pub type Loft {
   pub readonly calendar: Calendar,
   pub readonly season: Season,
   pub readonly cellar: Cellar,
+  pub readonly journal: Journal,
 }
 
 pub Loft is store.Row
@@ -30,14 +32,14 @@ const inherited_pressings: List<(Season, BarrelIndex, Size)> = [
 
 // The loft that a new player takes over, which has something to bottle on their first visit.
 pub fn Loft.inherited(dates: Calendar) -> Loft {
-  var loft = Loft { calendar: dates, season: 0, cellar: Cellar() }
+  var loft = Loft { calendar: dates, season: 0, cellar: Cellar(), journal: Journal() }
   for made_of in inherited_barrels { loft.cellar.add_barrel(made_of) }
   for (season, into, liters) in inherited_pressings {
     loft = loft.in_season(season)
     loft.fill(into, liters * drops_per_liter) catch _ { panic("her pressings fit") }
   }
 
-  loft.in_season(calendar.arrival)
+  Loft { ..loft.in_season(calendar.arrival), journal: Journal() }
 }
 
 // The loft as it stands at `now`. If the clock has been set back, it waits for it to catch up.
@@ -75,16 +77,32 @@ fn Loft.next_season(take self) -> Loft {
   claim result.season == old @season + 1
   claim identical(result.calendar, old @calendar)
 
-  @cellar.mature(@season)
+  @mature()
   @season += 1
   self
 }
 
+fn Loft.mature(edit self) {
+  volumes_before = @cellar.barrels.map(cask => cask.volume())
+  evaporated_before = @cellar.evaporated.volume
+  @cellar.mature(@season)
+  @journal.note(@season, :evaporated(@cellar.evaporated.volume - evaporated_before))
+  for index, cask in @cellar.barrels {
+    if cask.volume() == 0 and volumes_before[index] > 0 { @journal.note(@season, :ran_dry(index)) }
+  }
+}
+
+// Hands over the records that have been made since this was last called.
+pub fn Loft.file_records(edit self, keep: fn(Size, Record)) { @journal.file(keep) }
+
 // Presses this season's fruit into a barrel. With no amount, it presses as much as it can.
 pub fn Loft.fill(edit self, into: BarrelIndex, wanted: Drops?) {
-  _ = @cellar.press(into, @season, wanted)
+  drops = @cellar.press(into, @season, wanted)
+  @journal.note(@season, :pressed(into, drops))
 }
 
 pub fn Loft.fill_bottles(edit self, source: BarrelIndex, count: BottleCount) {
+  first = @cellar.bottles_made + 1
   @cellar.fill_bottles(source, count, @season)
+  @journal.note(@season, :bottled(source, first, count))
 }

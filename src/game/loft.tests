@@ -20,3 +20,11 @@ test "after billions of seasons away, everything has evaporated" {
   expect loft.season == calendar.arrival + 3_600_000_000
   expect loft.cellar.evaporated == loft.cellar.pressed
 }
+
+test "the records account for all that evaporates, and say once when each barrel dries out" {
+  loft = new_loft().at(hour(5000))
+  events = loft.journal.unfiled.map(record => record.event)
+  expect events.sum(event => if event is :evaporated(drops) { Int(drops) } else { 0 })
+    == new_loft().cellar.barrels.sum(cask => cask.volume())
+  expect events.count(event => event is :ran_dry(_)) == 3
+}

@@ -1,0 +1,47 @@
+// The cellar records, as a player reads them.
+import json { Json }
+import server/http { Request, SignedIn }
+import server/verbs { Verbs }
+import /src/access
+import /src/game/blend { Drops }
+import /src/game/journal { Record }
+import /src/game/orchard
+import /src/state { database }
+import ./paging { Paging }
+import ./views { DateView }
+
+pub fn add_routes(edit router: http.Router<Text>) { router.read("GET /records", list_records) }
+
+data RecordView is Json { number: Size, date: DateView, text: Text }
+data RecordsView is Json { records: List<RecordView>, next: Size? }
+
+fn list_records(caller: SignedIn<Text>, request: Request, wanted: Paging) -> RecordsView {
+  now = Clock.now()
+  database.read(request, state => {
+    player = access.viewer_for(caller)
+    loft = player.loft(state, now)
+    page = wanted.count_down_from(loft.journal.count())
+    records = page.numbers.map(number => {
+      record = loft.journal.unfiled_record(number) else player.filed_record(state, number)
+      RecordView { number, date: views.date(record.season), text: describe(record) }
+    })
+
+    RecordsView { records, next: page.next }
+  })
+}
+
+fn amount(drops: Drops) -> Text {
+  "{views.milliliters(drops).text().without_trailing_zeros().with_commas()} ml"
+}
+
+fn describe(record: Record) -> Text {
+  match record.event {
+    :pressed(into, drops) =>
+      "Pressed {amount(drops)} of {orchard.fruit_of(record.season)} into barrel {into + 1}."
+    :evaporated(drops) => "The season took {amount(drops)} through the wood."
+    :ran_dry(index) => "Barrel {index + 1} dried out."
+    :bottled(source, first, 1) => "Filled bottle {first} from barrel {source + 1}."
+    :bottled(source, first, count) =>
+      "Filled bottles {first} to {first + count - 1} from barrel {source + 1}."
+  }
+}

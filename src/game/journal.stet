@@ -1,0 +1,41 @@
+// The cellar records: what happened, and when.
+import server/store
+import ./blend { Drops }
+import ./bottle { BottleNumber }
+import ./calendar { Season }
+import ./cellar { BarrelIndex, BottleCount }
+
+pub type Event =
+  | pressed(into: BarrelIndex, drops: Drops)
+  | evaporated(drops: Drops)
+  | ran_dry(BarrelIndex)
+  | bottled(source: BarrelIndex, first: BottleNumber, count: BottleCount)
+
+pub data Record { season: Season, event: Event }
+
+// Records are numbered from 1. The first `filed` have been moved out of the loft into a table, so
+// that a loft doesn't grow with its history.
+pub type Journal { pub readonly filed: Size, pub readonly unfiled: List<Record> }
+pub Journal is store.Row
+pub Journal is Equal
+
+pub fn Journal.new() -> Journal { Journal { filed: 0, unfiled: [] } }
+
+pub fn Journal.note(edit self, season: Season, take event: Event) {
+  @unfiled.push(Record { season, event })
+}
+
+pub fn Journal.count(self) -> Size { @filed + @unfiled.size }
+
+// Returns none if that record has been filed, or doesn't exist.
+pub fn Journal.unfiled_record(self, number: Size) -> Record? { @unfiled.get(number - @filed - 1) }
+
+// Hands over each unfiled record, with its number.
+pub fn Journal.file(edit self, keep: fn(Size, Record)) {
+  for record in @unfiled {
+    @filed += 1
+    keep(@filed, record)
+  }
+
+  @unfiled = []
+}
