@@ -43,5 +43,9 @@ fn describe(record: Record) -> Text {
     :bottled(source, first, 1) => "Filled bottle {first} from barrel {source + 1}."
     :bottled(source, first, count) =>
       "Filled bottles {first} to {first + count - 1} from barrel {source + 1}."
+    :topped_up(into, source, drops) =>
+      "Topped up barrel {into + 1} with {amount(drops)} from barrel {source + 1}."
+    :ran_low(index) => "A standing order fell short, since barrel {index + 1} had no more to spare."
+    :rack_was_full => "A standing order fell short, since the rack was full."
   }
 }

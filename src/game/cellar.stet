@@ -98,21 +98,54 @@ pub fn Cellar.mature(edit self, season: Season) {
 
 pub fn Cellar.is_dry(self) -> Bool { @barrels.all(cask => cask.volume() == 0) }
 
+// One barrel is down by at most `drops`, and no other is down at all.
+pub spec fn has_lost_at_most(before: Cellar, after: Cellar, source: Int, drops: Int) -> Bool {
+  after.barrels.size == before.barrels.size and every index, cask in before.barrels {
+    after.barrels[index].volume() >= cask.volume() - if index == source { drops } else { 0 }
+  }
+}
+
+pub fn Cellar.pour(edit self, source: BarrelIndex, into: BarrelIndex, drops: Drops) {
+  claim has_lost_at_most(old self, self, source, drops)
+
+  drawn = @barrels[source].draw(drops)
+  @barrels[into].pour_in(drawn)
+}
+
 pub fn Cellar.rack_room(self) -> Size { rack_size - @rack.size }
 
 pub fn Cellar.racked(self, number: Size) -> read Bottle? {
   @rack.first_where(racked => racked.number == number)
 }
 
-// Each bottle is a draw of its own, so its label is exact to the drop.
-pub fn Cellar.fill_bottles(edit self, source: BarrelIndex, count: BottleCount, season: Season) {
+// Returns the first new bottle's number.
+pub fn Cellar.fill_bottles(
+  edit self,
+  source: BarrelIndex,
+  count: BottleCount,
+  season: Season,
+) -> BottleNumber {
+  claim if succeeds {
+    has_lost_at_most(old self, self, source, count * bottle_size)
+  }
+
   volume = @barrels.get(source)?.volume() else fail Refusal.no_such_barrel
   if count * bottle_size > volume { fail Refusal.not_enough_vinegar }
   if count > @rack_room() { fail Refusal.rack_full }
-  for _ in 0..count { @fill_bottle(source, season) }
+  first = @bottles_made + 1
+  for done in 0..count {
+    invariant has_lost_at_most(old self, self, source, done * bottle_size)
+
+    @fill_bottle(source, season)
+  }
+
+  first
 }
 
+// Each bottle is a draw of its own, so its label is exact to the drop.
 fn Cellar.fill_bottle(edit self, source: BarrelIndex, season: Season) {
+  claim has_lost_at_most(old self, self, source, bottle_size)
+
   vinegar = @barrels[source].draw(bottle_size)
   @bottles_made += 1
   @rack.push(Bottle { number: @bottles_made, barrel_index: source, bottled: season, vinegar })

@@ -32,10 +32,10 @@ test "bottling stops at the bottom of the barrel, and at the end of the rack" {
   for harvest in 0..4 { _ = cellar.press(harvest / 2, harvest, 300_000) }
   expect cellar.fill_bottles(2, 1, 4) fails :no_such_barrel
   expect cellar.fill_bottles(0, 121, 4) fails :not_enough_vinegar
-  cellar.fill_bottles(0, 120, 4)
+  expect cellar.fill_bottles(0, 120, 4) == 1
   expect cellar.barrels[0].volume() == 0
   expect cellar.rack.all(racked => racked.drops_of(0) == 2500 and racked.drops_of(1) == 2500)
   expect cellar.fill_bottles(1, 81, 4) fails :rack_full
-  cellar.fill_bottles(1, 80, 4)
+  expect cellar.fill_bottles(1, 80, 4) == 121
   expect cellar.rack.map(racked => Int(racked.number)) == List.filled_by(200, at => at + 1)
 }

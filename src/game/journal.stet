@@ -10,6 +10,9 @@ pub type Event =
   | evaporated(drops: Drops)
   | ran_dry(BarrelIndex)
   | bottled(source: BarrelIndex, first: BottleNumber, count: BottleCount)
+  | topped_up(into: BarrelIndex, source: BarrelIndex, drops: Drops)
+  | ran_low(BarrelIndex)
+  | rack_was_full
 
 pub data Record { season: Season, event: Event }
 

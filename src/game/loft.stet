@@ -102,7 +102,6 @@ pub fn Loft.fill(edit self, into: BarrelIndex, wanted: Drops?) {
 }
 
 pub fn Loft.fill_bottles(edit self, source: BarrelIndex, count: BottleCount) {
-  first = @cellar.bottles_made + 1
-  @cellar.fill_bottles(source, count, @season)
+  first = @cellar.fill_bottles(source, count, @season)
   @journal.note(@season, :bottled(source, first, count))
 }
