@@ -19,6 +19,7 @@ import ./api/books
 import ./api/bottles
 import ./api/overview
 import ./api/records
+import ./api/standing_orders
 import ./game/calendar
 import ./state { database }
 
@@ -32,6 +33,7 @@ fn add_routes(edit router: http.Router<Text>) {
   books.add_routes(edit router)
   bottles.add_routes(edit router)
   records.add_routes(edit router)
+  standing_orders.add_routes(edit router)
   router.health("/healthz", () => true)
 }
 

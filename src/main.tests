@@ -117,6 +117,72 @@ test "records read the same before and after a move saves them" with scenarios {
   })
 }
 
+const yearly_order = `{"barrels":[3,1,4,2],"bottles":6,"every_seasons":4}`
+
+test "a standing order runs on its dates while the player is away, until it's canceled"
+    with scenarios {
+  with_server(() => {
+    ann = sign_up("ann")
+    order = ann.post("/standing-orders", yearly_order)
+    expect order.json_at("oldest_first") == "[1,2,3]"
+    expect order.json_at("next_run") == `{"year":8,"season":"spring"}`
+    for (away, bottles) in [(3h, 0), (1h, 6), (9h, 18)] {
+      move_clock(away)
+      expect ann.get("/loft").int_at("bottles_on_rack") == bottles
+    }
+
+    expect ann.delete("/standing-orders/1").status() == 204
+    expect ann.delete("/standing-orders/1").status() == 404
+    move_clock(day)
+    expect ann.get("/loft").int_at("bottles_on_rack") == 18
+    expect [1, 7, 13].map(number => ann.get("/bottles/{number}").int_at("vinegar.blend.size"))
+      == [2, 4, 6]
+  })
+}
+
+test "a standing order needs barrels of its own" with scenarios {
+  with_server(() => {
+    ann = sign_up("ann")
+    for (listed, status) in [
+      ("[]", 400),
+      ("[1,1]", 400),
+      ("[5]", 404),
+      ("[1,2]", 201),
+      ("[3,2]", 409),
+      ("[3]", 201),
+    ] {
+      body = `{"bottles":1,"every_seasons":1,"barrels":` + listed + "}"
+      expect ann.post("/standing-orders", body).status() == status
+    }
+  })
+}
+
+test "a player who checks in all the time ends up like one who stays away" with scenarios {
+  with_server(() => {
+    (ann, bo) = (sign_up("ann"), sign_up("bo"))
+    for player in [ann, bo] {
+      _ = player.post("/standing-orders", `{"barrels":[1,2,3],"bottles":3,"every_seasons":2}`)
+    }
+
+    // Ann makes a move and takes it back, so that her loft is saved at every visit.
+    for _ in 0..25 {
+      move_clock(25m)
+      expect ann.get("/loft").status() == 200
+      idle = ann.post("/standing-orders", `{"barrels":[4],"bottles":1,"every_seasons":1}`)
+      expect ann.delete("/standing-orders/{idle.int_at("number")}").status() == 204
+    }
+
+    kill()
+    start([])
+    move_clock(3h)
+    expect ann.get("/loft").int_at("bottles_on_rack") == 18
+    expect ann.get("/loft").json_at("barrels") == bo.get("/loft").json_at("barrels")
+    for path in ["/bottles", "/harvests", "/records"] {
+      expect ann.get(path).body == bo.get(path).body
+    }
+  })
+}
+
 fn bottle_one(client: TestClient, attempt: Int) -> Reply {
   client.with_header("idempotency-key", "key-{attempt}").post("/barrels/1/bottle", `{"bottles":1}`)
 }
@@ -151,6 +217,7 @@ fn set_up_customer(name: Str) -> Customer {
     expect owner.post("/barrels/{source}/bottle", `{"bottles":6}`).status() == 201
   }
 
+  expect owner.post("/standing-orders", yearly_order).status() == 201
   Customer { people: [owner], leavers: [(spare, spare.new_request("POST", "/logout", ""))] }
 }
 

@@ -3,6 +3,7 @@ import json { Json }
 import server/http { Request, SignedIn }
 import server/verbs { Verbs }
 import ./barrels { BarrelView }
+import ./standing_orders { StandingOrderView }
 import ./views { DateView, HarvestView, Milliliters }
 import ./visit
 
@@ -14,6 +15,7 @@ data LoftView is Json {
   harvest: HarvestView,
   crop_left_ml: Milliliters,
   bottles_on_rack: Int,
+  standing_orders: List<StandingOrderView>,
   barrels: List<BarrelView>,
 }
 
@@ -24,6 +26,7 @@ fn show_loft(caller: SignedIn<Text>, request: Request) -> LoftView {
     harvest: views.harvest(loft.season),
     crop_left_ml: views.milliliters(loft.cellar.crop_left(loft.season)),
     bottles_on_rack: loft.cellar.rack.size,
+    standing_orders: loft.standing_orders.map(order => standing_orders.view(loft, order)),
     barrels: List.filled_by(loft.cellar.barrels.size, index => barrels.view(loft, index)),
   })
 }

@@ -6,6 +6,8 @@ import ./blend { Drops, drops_per_liter }
 import ./calendar { Calendar, Season }
 import ./cellar { BarrelIndex, BottleCount, Cellar }
 import ./journal { Journal, Record }
+import ./refusal { Refusal }
+import ./solera { BottlesPerRun, Interval, StandingOrder }
 import ./wood { Wood }
 
 pub type Loft {
@@ -13,6 +15,8 @@ pub type Loft {
   pub readonly season: Season,
   pub readonly cellar: Cellar,
   pub readonly journal: Journal,
+  pub readonly standing_orders: List<StandingOrder> = [],
+  last_standing_order: Int = 0,
 }
 
 pub Loft is store.Row
@@ -79,6 +83,10 @@ fn Loft.next_season(take self) -> Loft {
 
   @mature()
   @season += 1
+  for order in @standing_orders {
+    if order.next_run(@season - 1) == @season { order.run(edit @cellar, edit @journal, @season) }
+  }
+
   self
 }
 
@@ -104,4 +112,34 @@ pub fn Loft.fill(edit self, into: BarrelIndex, wanted: Drops?) {
 pub fn Loft.fill_bottles(edit self, source: BarrelIndex, count: BottleCount) {
   first = @cellar.fill_bottles(source, count, @season)
   @journal.note(@season, :bottled(source, first, count))
+}
+
+pub fn Loft.leave_standing_order(
+  edit self,
+  barrels: [BarrelIndex],
+  bottles: BottlesPerRun,
+  every_seasons: Interval,
+) -> StandingOrder {
+  if barrels.any(index => index >= @cellar.barrels.size) { fail Refusal.no_such_barrel }
+  if Set.of(barrels).size < barrels.size { fail Refusal.listed_twice }
+  if @standing_orders.any(other => other.barrels.any(index => barrels.has(index))) {
+    fail Refusal.barrel_in_use
+  }
+
+  @last_standing_order += 1
+  order = StandingOrder {
+    number: @last_standing_order,
+    barrels,
+    bottles,
+    every_seasons,
+    left_in: @season,
+  }
+
+  @standing_orders.push(order)
+  order
+}
+
+pub fn Loft.cancel_standing_order(edit self, number: Int) {
+  at = @standing_orders.find_where(order => order.number == number) else fail Refusal.no_such_order
+  _ = @standing_orders.remove(at)
 }

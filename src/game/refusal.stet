@@ -6,4 +6,7 @@ pub table Refusal    | status: u16 | message: Literal {
   crop_used_up       | 409         | "There isn't enough left of this season's crop."
   not_enough_vinegar | 409         | "That barrel won't fill so many bottles."
   rack_full          | 409         | "The rack hasn't the room. Sell some bottles first."
+  listed_twice       | 400         | "The same number is listed twice."
+  barrel_in_use      | 409         | "One of those barrels already has a standing order."
+  no_such_order      | 404         | "There's no such order."
 }
