@@ -3,6 +3,7 @@ import error
 import server/http
 import server/private_rows { Private, Reader }
 import server/saved_state { Tx }
+import ./game/bottle { Bottle }
 import ./game/journal { Record }
 import ./game/loft { Loft }
 import ./state { State }
@@ -34,10 +35,16 @@ pub fn Player.save(self, edit state: State, take loft: Loft) {
   loft.file_records(
     (number, record) => state.records.insert((owner, number), Private(owner, record))
   )
+  loft.file_labels(sold => state.sold_bottles.insert((owner, sold.number), Private(owner, sold)))
   state.lofts.put(owner, Private(owner, loft))
 }
 
 pub fn Player.filed_record(self, state: State, number: Size) -> Record {
   stored = state.records.get((@reader.owner, number)) else panic("a filed record is in the table")
   stored.read(@reader) else panic("a record is filed under its owner")
+}
+
+pub fn Player.sold_bottle(self, state: State, number: Size) -> Bottle? {
+  stored = try state.sold_bottles.get((@reader.owner, number))
+  stored.read(@reader)
 }

@@ -19,6 +19,7 @@ import ./api/books
 import ./api/bottles
 import ./api/overview
 import ./api/records
+import ./api/selling
 import ./api/standing_orders
 import ./game/calendar
 import ./state { database }
@@ -34,6 +35,7 @@ fn add_routes(edit router: http.Router<Text>) {
   bottles.add_routes(edit router)
   records.add_routes(edit router)
   standing_orders.add_routes(edit router)
+  selling.add_routes(edit router)
   router.health("/healthz", () => true)
 }
 

@@ -1,4 +1,5 @@
 // These tests run the real server on a simulated network, disk and clock.
+import json
 import tasks
 import server/access_test { Customer }
 import server/request_search
@@ -180,6 +181,42 @@ test "a player who checks in all the time ends up like one who stays away" with 
     for path in ["/bottles", "/harvests", "/records"] {
       expect ann.get(path).body == bo.get(path).body
     }
+  })
+}
+
+test "a bottle is sold once, and can still be traced" with scenarios {
+  with_server(() => {
+    ann = sign_up("ann")
+    label = ann.post("/barrels/1/bottle", `{"bottles":2}`).json_at("bottles.0")
+    _ = ann.post("/barrels/4/fill", `{"liters":1}`)
+    _ = ann.post("/barrels/4/bottle", `{"bottles":2}`)
+    expect ann.post("/market", `{"bottles":[1,1]}`).text_at("error") == "listed_twice"
+    expect ann.post("/market", `{"bottles":[3,1]}`).body == `{"earned":2,"coins":2}`
+    expect ann.post("/market", `{"bottles":[2,1]}`).text_at("error") == "not_on_rack"
+
+    expect ann.get("/loft").int_at("bottles_on_rack") == 2
+    expect ann.get("/bottles/1").body == label
+    expect ann.get("/records").text_at("records.0.text")
+      == "Sold bottles 3, 1 at the market for 2 coins."
+    books = ann.get("/harvests")
+    expect ["barrels", "racked_bottles", "sold_bottles"].map(
+      place => books.json_at("harvests.0.in_{place}_ml")
+    ) == ["500.00", "250.00", "250.00"]
+  })
+}
+
+test "coins buy a barrel of any wood" with scenarios {
+  with_server(() => {
+    ann = sign_up("ann")
+    expect ann.post("/barrels", `{"wood":"juniper"}`).text_at("error") == "not_enough_coins"
+    _ = ann.post("/barrels/1/bottle", `{"bottles":100}`)
+    _ = ann.post(
+      "/market",
+      json.object().put("bottles", List.filled_by(100, at => at + 1)).finish(),
+    )
+    expect ann.post("/barrels", `{"wood":"juniper"}`).body
+      == `{"number":5,"wood":"juniper","ml":0.00}`
+    expect ann.get("/loft").int_at("coins") == 0 and ann.get("/loft").int_at("barrel_price") == 800
   })
 }
 

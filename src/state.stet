@@ -2,14 +2,18 @@
 import server/private_rows { Private }
 import server/saved_state { Tx }
 import server/store
+import ./game/bottle { Bottle }
 import ./game/journal { Record }
 import ./game/loft { Loft }
+
+// Rows by player and number. They're kept for good, so they're on disk.
+pub type History<T: store.Row + Copy + Owned> = store.Table<(Text, Int), Private<T>, store.OnDisk>
 
 pub type State {
   // By player. A loft is stored as its player's last move left it.
   pub lofts: store.Table<Text, Private<Loft>> = store.Table(),
-  // By player and number. These are kept for good, so they're on disk.
-  pub records: store.Table<(Text, Int), Private<Record>, store.OnDisk> = store.Table(),
+  pub records: History<Record> = store.Table(),
+  pub sold_bottles: History<Bottle> = store.Table(),
 }
 
 pub State is store.Tables
@@ -19,27 +23,40 @@ pub const database = saved_state.Database<State>.new()
 // Deletes some of a removed player's game, and returns whether there may be more. The library calls
 // it as that player.
 pub fn State.remove_member(edit self, edit tx: Tx, _member_id: Str) -> Bool {
-  State { lofts: _, records: _ } = self  // A new table won't compile until it's listed here.
+  // A new table won't compile until it's listed here.
+  State { lofts: _, records: _, sold_bottles: _ } = self
   @lofts.remove(tx.user_id)
   records = @records.remove_range(:under(tx.user_id), limit: 1000)
-  not records.is_empty()
+  bottles = @sold_bottles.remove_range(:under(tx.user_id), limit: 1000)
+  records.size + bottles.size > 0
 }
 
 pub State is saved_state.Stored {
   keeps_members = true
 
   fn rules(before: State, after: State, edit tx: Tx) {
-    State { lofts, records } = after  // A new table won't compile until it's listed here.
+    // A new table won't compile until it's listed here.
+    State { lofts, records, sold_bottles } = after
 
     own_loft = lofts.all_changes(before.lofts, (player, _, _) => player == tx.user_id)
       and lofts.all_new_values(before.lofts, row => row.owner, id => id == tx.user_id)
     tx.guard_rule("a player can change only their own loft", own_loft)
 
-    own_records = records.all_changes(before.records, ((player, _), _, _) => player == tx.user_id)
-      and records.all_new_values(before.records, row => row.owner, id => id == tx.user_id)
-    tx.guard_rule("a player can change only their own history", own_records)
+    own_history = is_changed_by_owner(before.records, records, tx)
+      and is_changed_by_owner(before.sold_bottles, sold_bottles, tx)
+    tx.guard_rule("a player can change only their own history", own_history)
 
     history_is_kept = records.all_old_rows(before.records, row => not lofts.has(row.owner))
+      and sold_bottles.all_old_rows(before.sold_bottles, row => not lofts.has(row.owner))
     tx.guard_rule("history stays as it's written, until its player leaves", history_is_kept)
   }
+}
+
+fn is_changed_by_owner<T: store.Row + Copy + Owned + Equal>(
+  before: History<T>,
+  after: History<T>,
+  tx: Tx,
+) -> Bool {
+  after.all_changes(before, ((player, _), _, _) => player == tx.user_id)
+    and after.all_new_values(before, row => row.owner, id => id == tx.user_id)
 }

@@ -10,6 +10,7 @@ import ./views { Milliliters, VinegarView }
 import ./visit
 
 pub fn add_routes(edit router: http.Router<Text>) {
+  router.write("POST /barrels", buy)
   router.write("POST /barrels/:number/fill", fill)
 }
 
@@ -26,6 +27,15 @@ pub fn view(loft: Loft, index: BarrelIndex) -> BarrelView {
     ml: views.milliliters(cask.volume()),
     vinegar: if cask.volume() > 0 { views.vinegar(cask.vinegar, loft.season) } else { none },
   }
+}
+
+data Purchase is Json { wood: Wood }
+
+fn buy(caller: SignedIn<Text>, request: Request, asked: Purchase) -> Response {
+  visit.play(caller, request, loft => {
+    index = loft.buy_barrel(asked.wood)
+    http.json_of(201, view(loft, index))
+  })
 }
 
 type Liters = Int where 1 <= it <= 30

@@ -14,7 +14,8 @@ data AccountView is Json {
   harvest: HarvestView,
   pressed_ml: Milliliters,
   in_barrels_ml: Milliliters,
-  in_bottles_ml: Milliliters,
+  in_racked_bottles_ml: Milliliters,
+  in_sold_bottles_ml: Milliliters,
   evaporated_ml: Milliliters,
 }
 
@@ -25,7 +26,8 @@ fn account(books: Cellar, harvest: Harvest) -> AccountView {
     harvest: views.harvest(harvest),
     pressed_ml: views.milliliters(books.pressed.drops_of(harvest)),
     in_barrels_ml: views.milliliters(books.barrels.sum(cask => cask.drops_of(harvest))),
-    in_bottles_ml: views.milliliters(books.rack.sum(racked => racked.drops_of(harvest))),
+    in_racked_bottles_ml: views.milliliters(books.rack.sum(racked => racked.drops_of(harvest))),
+    in_sold_bottles_ml: views.milliliters(books.sold.drops_of(harvest)),
     evaporated_ml: views.milliliters(books.evaporated.drops_of(harvest)),
   }
 }

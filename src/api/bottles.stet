@@ -3,8 +3,10 @@ import error
 import json { Json }
 import server/http { Request, Response, SignedIn }
 import server/verbs { Verbs }
+import /src/access
 import /src/game/bottle { Bottle, BottleNumber }
 import /src/game/cellar { BottleCount }
+import /src/state { database }
 import ./barrels { BarrelNumber }
 import ./paging { Paging }
 import ./views { DateView, VinegarView }
@@ -50,6 +52,12 @@ fn list_rack(caller: SignedIn<Text>, request: Request, wanted: Paging) -> Labels
   })
 }
 
+// A label can still be read after its bottle has been sold.
 fn show_label(caller: SignedIn<Text>, request: Request, number: BottleNumber) -> LabelView {
-  error.found(visit.look(caller, request, loft => loft.cellar.racked(number).map(label)))
+  now = Clock.now()
+  database.read(request, state => {
+    player = access.viewer_for(caller)
+    if player.sold_bottle(state, number) is some(sold) { return label(sold) }
+    error.found(player.loft(state, now).cellar.racked(number).map(label))
+  })
 }

@@ -14,6 +14,8 @@ data LoftView is Json {
   next_season_at: Moment,
   harvest: HarvestView,
   crop_left_ml: Milliliters,
+  coins: Int,
+  barrel_price: Size?,
   bottles_on_rack: Int,
   standing_orders: List<StandingOrderView>,
   barrels: List<BarrelView>,
@@ -25,6 +27,8 @@ fn show_loft(caller: SignedIn<Text>, request: Request) -> LoftView {
     next_season_at: loft.calendar.end_of(loft.season),
     harvest: views.harvest(loft.season),
     crop_left_ml: views.milliliters(loft.cellar.crop_left(loft.season)),
+    coins: loft.coins,
+    barrel_price: loft.barrel_price(),
     bottles_on_rack: loft.cellar.rack.size,
     standing_orders: loft.standing_orders.map(order => standing_orders.view(loft, order)),
     barrels: List.filled_by(loft.cellar.barrels.size, index => barrels.view(loft, index)),

@@ -4,6 +4,7 @@ import server/http { Request, SignedIn }
 import server/verbs { Verbs }
 import /src/access
 import /src/game/blend { Drops }
+import /src/game/bottle { BottleNumber }
 import /src/game/journal { Record }
 import /src/game/orchard
 import /src/state { database }
@@ -34,6 +35,11 @@ fn amount(drops: Drops) -> Text {
   "{views.milliliters(drops).text().without_trailing_zeros().with_commas()} ml"
 }
 
+fn listed(bottles: [BottleNumber]) -> Text {
+  noun = if bottles.size == 1 { "bottle" } else { "bottles" }
+  "{noun} {bottles.map(number => "{number}").join(", ")}"
+}
+
 fn describe(record: Record) -> Text {
   match record.event {
     :pressed(into, drops) =>
@@ -47,5 +53,9 @@ fn describe(record: Record) -> Text {
       "Topped up barrel {into + 1} with {amount(drops)} from barrel {source + 1}."
     :ran_low(index) => "A standing order fell short, since barrel {index + 1} had no more to spare."
     :rack_was_full => "A standing order fell short, since the rack was full."
+    :sold_at_market(bottles, coins) =>
+      "Sold {listed(bottles)} at the market for {coins.with_noun("coin", "coins")}."
+    :bought_barrel(index, wood, coins) =>
+      "Bought barrel {index + 1}, of {wood}, for {coins.with_noun("coin", "coins")}."
   }
 }

@@ -12,3 +12,10 @@ pub data Bottle { number: BottleNumber, barrel_index: Size, bottled: Season, vin
   where vinegar.blend.volume == bottle_size
 
 pub fn Bottle.drops_of(self, harvest: Harvest) -> Drops { @vinegar.blend.drops_of(harvest) }
+
+// The market takes anything, but pays nothing for what averages under a year, or bottling fresh
+// juice would be the way to win.
+pub fn Bottle.market_price(self) -> Size {
+  age = @vinegar.blend.average(harvest => @bottled - harvest)
+  if age >= calendar.seasons_per_year { 2 } else { 0 }
+}

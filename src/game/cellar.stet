@@ -19,6 +19,7 @@ pub type Cellar {
   pub readonly bottles_made: Size,
   pub readonly pressed: Blend,  // All that has ever come in.
   pub readonly evaporated: Blend,
+  pub readonly sold: Blend,  // What's in the bottles that have left the rack.
 }
   claim every method {
     every harvest: Harvest { @unaccounted(harvest) == (old self).unaccounted(harvest) }
@@ -47,6 +48,7 @@ pub spec fn Cellar.unaccounted(self, harvest: Harvest) -> Int {
   @pressed.drops_of(harvest)
     - @barrels.sum(cask => cask.drops_of(harvest))
     - @rack.sum(racked => racked.drops_of(harvest))
+    - @sold.drops_of(harvest)
     - @evaporated.drops_of(harvest)
 }
 
@@ -62,6 +64,7 @@ pub fn Cellar.new() -> Cellar {
     bottles_made: 0,
     pressed: Blend.empty(),
     evaporated: Blend.empty(),
+    sold: Blend.empty(),
   }
 }
 
@@ -149,4 +152,29 @@ fn Cellar.fill_bottle(edit self, source: BarrelIndex, season: Season) {
   vinegar = @barrels[source].draw(bottle_size)
   @bottles_made += 1
   @rack.push(Bottle { number: @bottles_made, barrel_index: source, bottled: season, vinegar })
+}
+
+// Finds these bottles on the rack, and leaves them there.
+pub fn Cellar.pick(self, numbers: [BottleNumber]) -> List<Bottle> {
+  if Set.of(numbers).size < numbers.size { fail Refusal.listed_twice }
+  picked = @rack.filter(racked => numbers.has(racked.number))
+  if picked.size != numbers.size { fail Refusal.not_on_rack }
+  picked
+}
+
+pub fn Cellar.sell(edit self, numbers: [BottleNumber]) {
+  claim identical(@rack, (old @rack).filter(racked => not numbers.has(racked.number)))
+
+  var kept = List<Bottle>()
+  for at, racked in @rack {
+    invariant identical(kept, @rack[..at].filter(seen => not numbers.has(seen.number)))
+    invariant every harvest: Harvest {
+      @sold.drops_of(harvest) + kept.sum(seen => seen.drops_of(harvest))
+        == (old @sold).drops_of(harvest) + @rack[..at].sum(seen => seen.drops_of(harvest))
+    }
+
+    if numbers.has(racked.number) { @sold.mix_in(racked.vinegar.blend) } else { kept.push(racked) }
+  }
+
+  @rack = kept
 }

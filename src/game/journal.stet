@@ -1,9 +1,10 @@
 // The cellar records: what happened, and when.
 import server/store
 import ./blend { Drops }
-import ./bottle { BottleNumber }
+import ./bottle { Bottle, BottleNumber }
 import ./calendar { Season }
 import ./cellar { BarrelIndex, BottleCount }
+import ./wood { Wood }
 
 pub type Event =
   | pressed(into: BarrelIndex, drops: Drops)
@@ -13,12 +14,19 @@ pub type Event =
   | topped_up(into: BarrelIndex, source: BarrelIndex, drops: Drops)
   | ran_low(BarrelIndex)
   | rack_was_full
+  | sold_at_market(bottles: List<BottleNumber>, coins: Size)
+  | bought_barrel(index: BarrelIndex, wood: Wood, coins: Size)
 
 pub data Record { season: Season, event: Event }
 
 // Records are numbered from 1. The first `filed` have been moved out of the loft into a table, so
-// that a loft doesn't grow with its history.
-pub type Journal { pub readonly filed: Size, pub readonly unfiled: List<Record> }
+// that a loft doesn't grow with its history. The labels of sold bottles go the same way.
+pub type Journal {
+  pub readonly filed: Size,
+  pub readonly unfiled: List<Record>,
+  sold_labels: List<Bottle> = [],
+}
+
 pub Journal is store.Row
 pub Journal is Equal
 
@@ -41,4 +49,11 @@ pub fn Journal.file(edit self, keep: fn(Size, Record)) {
   }
 
   @unfiled = []
+}
+
+pub fn Journal.keep_labels(edit self, take sold: List<Bottle>) { @sold_labels.append(sold) }
+
+pub fn Journal.file_labels(edit self, keep: fn(Bottle)) {
+  for label in @sold_labels { keep(label) }
+  @sold_labels = []
 }

@@ -3,6 +3,7 @@ part proofs/checking_in
 
 import server/store
 import ./blend { Drops, drops_per_liter }
+import ./bottle { Bottle, BottleNumber }
 import ./calendar { Calendar, Season }
 import ./cellar { BarrelIndex, BottleCount, Cellar }
 import ./journal { Journal, Record }
@@ -17,6 +18,7 @@ pub type Loft {
   pub readonly journal: Journal,
   pub readonly standing_orders: List<StandingOrder> = [],
   last_standing_order: Int = 0,
+  pub readonly coins: Size = 0,
 }
 
 pub Loft is store.Row
@@ -103,6 +105,9 @@ fn Loft.mature(edit self) {
 // Hands over the records that have been made since this was last called.
 pub fn Loft.file_records(edit self, keep: fn(Size, Record)) { @journal.file(keep) }
 
+// The same for the labels of the bottles that have been sold.
+pub fn Loft.file_labels(edit self, keep: fn(Bottle)) { @journal.file_labels(keep) }
+
 // Presses this season's fruit into a barrel. With no amount, it presses as much as it can.
 pub fn Loft.fill(edit self, into: BarrelIndex, wanted: Drops?) {
   drops = @cellar.press(into, @season, wanted)
@@ -142,4 +147,33 @@ pub fn Loft.leave_standing_order(
 pub fn Loft.cancel_standing_order(edit self, number: Int) {
   at = @standing_orders.find_where(order => order.number == number) else fail Refusal.no_such_order
   _ = @standing_orders.remove(at)
+}
+
+// Returns what the bottles earned.
+pub fn Loft.sell_at_market(edit self, numbers: [BottleNumber]) -> Size {
+  bottles = @cellar.pick(numbers)
+  earned = bottles.sum(offered => offered.market_price())
+  @cellar.sell(numbers)
+  @coins += earned
+  @journal.note(@season, :sold_at_market(numbers, earned))
+  @journal.keep_labels(bottles)
+  earned
+}
+
+const max_barrels = 12
+
+// Each barrel costs more than the last. This is none once the loft is full.
+pub fn Loft.barrel_price(self) -> Size? {
+  bought = @cellar.barrels.size - inherited_barrels.size
+  if @cellar.barrels.size < max_barrels { 200 * (bought + 1) * (bought + 1) } else { none }
+}
+
+pub fn Loft.buy_barrel(edit self, made_of: Wood) -> BarrelIndex {
+  price = @barrel_price() else fail Refusal.loft_full
+  if price > @coins { fail Refusal.not_enough_coins }
+  index = @cellar.barrels.size
+  @coins -= price
+  @cellar.add_barrel(made_of)
+  @journal.note(@season, :bought_barrel(index, made_of, price))
+  index
 }

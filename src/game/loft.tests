@@ -28,3 +28,10 @@ test "the records account for all that evaporates, and say once when each barrel
     == new_loft().cellar.barrels.sum(cask => cask.volume())
   expect events.count(event => event is :ran_dry(_)) == 3
 }
+
+test "the loft holds twelve barrels" {
+  var loft = Loft { ..new_loft(), coins: 50_000 }
+  for index in 4..12 { expect loft.buy_barrel(:oak) == index }
+  expect loft.buy_barrel(:oak) fails :loft_full
+  expect loft.coins == 9_200
+}

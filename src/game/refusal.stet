@@ -9,4 +9,7 @@ pub table Refusal    | status: u16 | message: Literal {
   listed_twice       | 400         | "The same number is listed twice."
   barrel_in_use      | 409         | "One of those barrels already has a standing order."
   no_such_order      | 404         | "There's no such order."
+  not_on_rack        | 409         | "One of those bottles isn't on your rack."
+  loft_full          | 409         | "The loft has no room for another barrel."
+  not_enough_coins   | 409         | "You can't afford that yet."
 }
