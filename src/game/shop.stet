@@ -1,0 +1,101 @@
+// The farm shop's orders, and which bottles meet them. One order is posted each season. It follows
+// from the season alone, so it isn't stored, and looking again never brings a better one.
+import random
+import ./bottle { Bottle }
+import ./calendar { Season, seasons_per_year }
+import ./orchard { Fruit, Sharpness }
+import ./refusal { Refusal }
+import ./wood { Wood }
+
+pub table Customer | title: Str          | favorite: Wood {
+  innkeeper        | "the innkeeper"     | :oak
+  baker            | "the baker"         | :oak
+  cheesemaker      | "the cheesemaker"   | :chestnut
+  butcher          | "the butcher"       | :chestnut
+  beekeeper        | "the beekeeper"     | :acacia
+  schoolteacher    | "the schoolteacher" | :acacia
+  gamekeeper       | "the gamekeeper"    | :juniper
+  fishmonger       | "the fishmonger"    | :juniper
+}
+
+pub data FruitShare { fruit: Fruit, min_percent: Int }
+pub data SharpnessRange { low: Sharpness, high: Sharpness }
+
+pub data Demand {
+  min_years: Int? = none,
+  share: FruitShare? = none,
+  sharpness: SharpnessRange? = none,
+}
+
+// Why a bottle doesn't meet the demand, or none if it does.
+pub fn Demand.refusal(self, offered: Bottle) -> Refusal? {
+  // A bottle is too young exactly if some part of it is, however small.
+  claim (result == Refusal.too_young)
+    == (@min_years is some(years) and not is_all_aged(offered, years))
+
+  mixture = offered.vinegar.blend
+  if @min_years is some(years) and mixture.youngest() is some(youngest) {
+    if offered.bottled - youngest < years * seasons_per_year { return :too_young }
+  }
+
+  if @share is some(share) {
+    if orchard.drops_of_fruit(mixture, share.fruit) * 100 < share.min_percent * mixture.volume {
+      return :too_little_fruit
+    }
+  }
+
+  range = try @sharpness
+  sharpness = orchard.sharpness(mixture, offered.bottled)
+  if sharpness < range.low { :too_mild } else if sharpness > range.high { :too_sharp } else { none }
+}
+
+pub spec fn is_all_aged(offered: Bottle, years: Int) -> Bool {
+  every harvest, _ in offered.vinegar.blend.parts { harvest + 4 * years <= offered.bottled }
+}
+
+// What each bottle earns, before any tip.
+pub fn Demand.price(self) -> Int {
+  for_age = 8 * (@min_years else 0)
+  for_fruit = (@share?.min_percent else 0) / 5
+  for_sharpness = if @sharpness is none { 0 } else { 20 }
+  10 + for_age + for_fruit + for_sharpness
+}
+
+pub data ShopOrder { posted: Season, customer: Customer, bottles: Int, demand: Demand }
+
+// The customer tips 1% for each point of their favorite wood's note.
+pub fn ShopOrder.pays_for(self, offered: Bottle) -> Int {
+  @demand.price() * (100 + offered.vinegar.flavor.points(@customer.favorite)) / 100
+}
+
+pub const seasons_open = 24
+
+// The earliest order that's still on the board.
+pub fn first_open(season: Season) -> Season { max(season - seasons_open + 1, 0) }
+
+pub fn order_posted_in(posted: Season) -> ShopOrder {
+  var dice = random.new(-1 - posted)  // The weather has the seeds from 0 up.
+  ShopOrder {
+    posted,
+    customer: Customer.all[dice.below(Customer.all.size)],
+    bottles: 2 + dice.below(5),
+    demand: random_demand(edit dice),
+  }
+}
+
+// Sharpness is only asked for by itself, since with a fruit or an age it could be out of reach.
+fn random_demand(edit dice: random.Rng) -> Demand {
+  min_years = 2 + dice.below(9)
+  share = FruitShare {
+    fruit: Fruit.all[dice.below(Fruit.all.size)],
+    min_percent: 30 + 10 * dice.below(8),
+  }
+
+  low = 400 + 25 * dice.below(14)
+  match dice.below(4) {
+    0 => Demand { min_years }
+    1 => Demand { share }
+    2 => Demand { min_years, share }
+    else => Demand { sharpness: SharpnessRange { low, high: low + 50 } }
+  }
+}
