@@ -220,6 +220,64 @@ test "coins buy a barrel of any wood" with scenarios {
   })
 }
 
+// Order 19 wants five bottles of at least five years. Barrel 1 averages over five, but its younger
+// harvest is four and a half.
+test "an order for a minimum age goes by the youngest part, and by time in wood" with scenarios {
+  with_server(() => {
+    ann = sign_up("ann")
+    early = ann.post("/barrels/1/bottle", `{"bottles":5}`)
+    expect early.json_at("bottles.0.vinegar.average_years") == "5.16"
+    expect ann.post("/shop/19/fill", `{"bottles":[1,2,3,4,5]}`).text_at("error") == "too_young"
+
+    move_clock(2h)
+    _ = ann.post("/barrels/1/bottle", `{"bottles":5}`)
+    expect ann.post("/shop/19/fill", `{"bottles":[6,7,1,9,10]}`).text_at("error") == "too_young"
+    expect ann.get("/loft").int_at("bottles_on_rack") == 10
+    expect ann.get("/shop").json_at("orders.7.suitable_bottles") == "[6,7,8,9,10]"
+    expect ann.post("/shop/19/fill", `{"bottles":[6,7,8,9,10]}`).int_at("earned") == 250
+    expect ann.get("/bottles/6").status() == 200
+  })
+}
+
+// Order 21 wants two bottles as sharp as barrel 1's, and order 7 wants five.
+test "an order can be filled in full, once, and only while it's open" with scenarios {
+  with_server(() => {
+    ann = sign_up("ann")
+    _ = ann.post("/barrels/1/bottle", `{"bottles":9}`)
+    expect ann.post("/shop/25/fill", `{"bottles":[1,2,3]}`).status() == 404
+    expect ann.post("/shop/21/fill", `{"bottles":[1]}`).text_at("error") == "wrong_count"
+    expect ann.post("/shop/21/fill", `{"bottles":[1,1]}`).text_at("error") == "listed_twice"
+    expect ann.post("/shop/21/fill", `{"bottles":[1,2]}`).status() == 200
+
+    move_clock(6h)
+    expect ann.post("/shop/21/fill", `{"bottles":[3,4]}`).text_at("error") == "order_closed"
+    board = ann.get("/shop")
+    expect board.int_at("orders.size") == 23 and board.int_at("orders.22.number") == 7
+    expect board.json_at("orders.22.open_through") == ann.get("/loft").json_at("date")
+
+    move_clock(1h)
+    expect ann.post("/shop/7/fill", `{"bottles":[3,4,5,6,7]}`).text_at("error") == "order_closed"
+  })
+}
+
+test "when requests race for one order or one bottle, only one is paid" with scenarios {
+  with_server(() => {
+    ann = sign_up("ann")
+    _ = ann.post("/barrels/1/bottle", `{"bottles":4}`)
+    offers = [
+      ("/shop/21/fill", `{"bottles":[1,2]}`),
+      ("/shop/21/fill", `{"bottles":[3,4]}`),
+      ("/market", `{"bottles":[2,3]}`),
+    ]
+    replies =
+      simulate(only: [], () => tasks.map_index(3, at => ann.post(offers[at].0, offers[at].1)))
+    paid = replies.filter(reply => reply.status() != 409)
+    expect paid.size == 1
+    expect ann.get("/loft").int_at("coins") == paid[0].int_at("earned")
+    expect ann.get("/loft").int_at("bottles_on_rack") == 2
+  })
+}
+
 fn bottle_one(client: TestClient, attempt: Int) -> Reply {
   client.with_header("idempotency-key", "key-{attempt}").post("/barrels/1/bottle", `{"bottles":1}`)
 }
@@ -255,6 +313,11 @@ fn set_up_customer(name: Str) -> Customer {
   }
 
   expect owner.post("/standing-orders", yearly_order).status() == 201
+  _ = owner.post("/barrels/1/bottle", `{"bottles":10}`)
+  expect owner.post("/shop/7/fill", `{"bottles":[19,20,21,22,23]}`).status() == 200
+  expect owner.post("/shop/23/fill", `{"bottles":[24,25,26,27]}`).status() == 200
+  expect owner.post("/market", `{"bottles":[28]}`).status() == 200
+  expect owner.post("/barrels", `{"wood":"juniper"}`).status() == 201
   Customer { people: [owner], leavers: [(spare, spare.new_request("POST", "/logout", ""))] }
 }
 

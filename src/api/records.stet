@@ -55,6 +55,8 @@ fn describe(record: Record) -> Text {
     :rack_was_full => "A standing order fell short, since the rack was full."
     :sold_at_market(bottles, coins) =>
       "Sold {listed(bottles)} at the market for {coins.with_noun("coin", "coins")}."
+    :filled_order(customer, bottles, coins) =>
+      "Sold {listed(bottles)} to {customer.title} for {coins.with_noun("coin", "coins")}."
     :bought_barrel(index, wood, coins) =>
       "Bought barrel {index + 1}, of {wood}, for {coins.with_noun("coin", "coins")}."
   }

@@ -4,6 +4,7 @@ import ./blend { Drops }
 import ./bottle { Bottle, BottleNumber }
 import ./calendar { Season }
 import ./cellar { BarrelIndex, BottleCount }
+import ./shop { Customer }
 import ./wood { Wood }
 
 pub type Event =
@@ -15,6 +16,7 @@ pub type Event =
   | ran_low(BarrelIndex)
   | rack_was_full
   | sold_at_market(bottles: List<BottleNumber>, coins: Size)
+  | filled_order(customer: Customer, bottles: List<BottleNumber>, coins: Size)
   | bought_barrel(index: BarrelIndex, wood: Wood, coins: Size)
 
 pub data Record { season: Season, event: Event }

@@ -8,6 +8,7 @@ import ./calendar { Calendar, Season }
 import ./cellar { BarrelIndex, BottleCount, Cellar }
 import ./journal { Journal, Record }
 import ./refusal { Refusal }
+import ./shop
 import ./solera { BottlesPerRun, Interval, StandingOrder }
 import ./wood { Wood }
 
@@ -19,6 +20,7 @@ pub type Loft {
   pub readonly standing_orders: List<StandingOrder> = [],
   last_standing_order: Int = 0,
   pub readonly coins: Size = 0,
+  filled_orders: List<Season> = [],  // Only the recent ones, which would otherwise be open.
 }
 
 pub Loft is store.Row
@@ -156,6 +158,47 @@ pub fn Loft.sell_at_market(edit self, numbers: [BottleNumber]) -> Size {
   @cellar.sell(numbers)
   @coins += earned
   @journal.note(@season, :sold_at_market(numbers, earned))
+  @journal.keep_labels(bottles)
+  earned
+}
+
+// Whether the shop order that's posted in this season can be filled now.
+pub fn Loft.is_open(self, posted: Season) -> Bool {
+  shop.first_open(@season) <= posted <= @season and not @filled_orders.has(posted)
+}
+
+// Returns what the bottles earned.
+pub fn Loft.fill_order(edit self, posted: Season, numbers: [BottleNumber]) -> Size {
+  // No bottle leaves the rack for this order if any part of it is under the minimum age.
+  claim if shop.order_posted_in(posted).demand.min_years is some(years) {
+    every racked in old @cellar.rack {
+      shop.is_all_aged(racked, years) or any kept in @cellar.rack { identical(kept, racked) }
+    }
+  }
+
+  // Only an open order pays, and that closes it. No order is reopened.
+  claim if succeeds { (old self).is_open(posted) and not @is_open(posted) }
+  claim every other: Season {
+    if @is_open(other) { (old self).is_open(other) }
+  }
+
+  claim if fails { identical(self, old self) }
+
+  if posted > @season { fail Refusal.no_such_order }
+  if not @is_open(posted) { fail Refusal.order_closed }
+  order = shop.order_posted_in(posted)
+  bottles = @cellar.pick(numbers)
+  if bottles.size != order.bottles { fail Refusal.wrong_count }
+  for offered in bottles {
+    if order.demand.refusal(offered) is some(reason) { fail reason }
+  }
+
+  earned = bottles.sum(offered => order.pays_for(offered))
+  @cellar.sell(numbers)
+  @coins += earned
+  @filled_orders.retain(earlier => earlier >= shop.first_open(@season))
+  @filled_orders.push(posted)
+  @journal.note(@season, :filled_order(order.customer, numbers, earned))
   @journal.keep_labels(bottles)
   earned
 }

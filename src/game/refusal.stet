@@ -12,6 +12,8 @@ pub table Refusal    | status: u16 | message: Literal {
   not_on_rack        | 409         | "One of those bottles isn't on your rack."
   loft_full          | 409         | "The loft has no room for another barrel."
   not_enough_coins   | 409         | "You can't afford that yet."
+  order_closed       | 409         | "That order has been filled, or has lapsed."
+  wrong_count        | 409         | "The order is for a different number of bottles."
   too_young          | 409         | "Part of the blend is younger than the order's minimum age."
   too_little_fruit   | 409         | "The blend has too little of the fruit that was ordered."
   too_mild           | 409         | "The vinegar is milder than was ordered."

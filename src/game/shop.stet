@@ -1,7 +1,7 @@
 // The farm shop's orders, and which bottles meet them. One order is posted each season. It follows
 // from the season alone, so it isn't stored, and looking again never brings a better one.
 import random
-import ./bottle { Bottle }
+import ./bottle { Bottle, BottleNumber }
 import ./calendar { Season, seasons_per_year }
 import ./orchard { Fruit, Sharpness }
 import ./refusal { Refusal }
@@ -66,6 +66,17 @@ pub data ShopOrder { posted: Season, customer: Customer, bottles: Int, demand: D
 // The customer tips 1% for each point of their favorite wood's note.
 pub fn ShopOrder.pays_for(self, offered: Bottle) -> Int {
   @demand.price() * (100 + offered.vinegar.flavor.points(@customer.favorite)) / 100
+}
+
+// The bottles that would earn the most, up to as many as the order is for.
+pub fn ShopOrder.best_from(self, rack: [Bottle]) -> List<BottleNumber> {
+  suitable = rack.filter_map(racked => if @demand.refusal(racked) is none {
+    some((-@pays_for(racked), racked.number))
+  } else {
+    none
+  })
+
+  suitable.sorted().first_items(@bottles).map(((_, number)) => number)
 }
 
 pub const seasons_open = 24
