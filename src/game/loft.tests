@@ -1,3 +1,5 @@
+import ./blend { Blend }
+
 fn new_loft() -> Loft { Loft.inherited(Calendar(Moment.epoch(), 3600)) }
 
 fn hour(count: Int) -> Moment { Moment.epoch() + 1h * count }
@@ -34,4 +36,74 @@ test "the loft holds twelve barrels" {
   for index in 4..12 { expect loft.buy_barrel(:oak) == index }
   expect loft.buy_barrel(:oak) fails :loft_full
   expect loft.coins == 9_200
+}
+
+type Few = Int where 1 <= it <= 12
+type AnyBarrel = Int where 0 <= it <= 5
+
+type Move =
+  | stay_away(u8)
+  | fill(AnyBarrel, Few?)
+  | fill_bottles(AnyBarrel, BottleCount)
+  | leave_order(AnyBarrel, AnyBarrel, BottlesPerRun, Few)
+  | cancel_order(Few)
+  | serve_customers
+  | sell_some(Few)
+  | buy_barrel(Wood)
+
+fn Loft.make(edit self, move: Move, edit served: Set<Season>) {
+  match move {
+    :stay_away(_) => {}
+    :fill(into, liters) => @fill(into, liters.map(count => Drops(count * drops_per_liter)))
+    :fill_bottles(source, count) => @fill_bottles(source, count)
+    :leave_order(first, more, bottles, interval) => {
+      _ = @leave_standing_order(
+        List.filled_by(more + 1, at => BarrelIndex(first + at)),
+        bottles,
+        interval,
+      )
+    }
+    :cancel_order(number) => @cancel_standing_order(number)
+    :serve_customers => for posted in shop.first_open(@season)..@season + 1 {
+      _ = @fill_order(posted, shop.order_posted_in(posted).best_from(@cellar.rack)) catch _ {
+        continue
+      }
+
+      expect not served.has(posted)
+      served.add(posted)
+    }
+    :sell_some(count) =>
+      _ = @sell_at_market(@cellar.rack.first_items(count).map(racked => racked.number))
+    :buy_barrel(made_of) => _ = @buy_barrel(made_of)
+  }
+}
+
+// This goes by the sold bottles' own labels, where the proof goes by the cellar's tally of them.
+fn Loft.everything_poured_together(self) -> Blend {
+  var total = copy @cellar.evaporated
+  for cask in @cellar.barrels { total.mix_in(cask.vinegar.blend) }
+  for label in @cellar.rack + @journal.sold_labels { total.mix_in(label.vinegar.blend) }
+  total
+}
+
+fn Loft.coins_by_the_records(self) -> Int {
+  @journal.unfiled.sum(record => match record.event {
+    :sold_at_market(_, coins) | :filled_order(_, _, coins) => Int(coins)
+    :bought_barrel(_, _, coins) => -coins
+    else => 0
+  })
+}
+
+test "in any game, the drops and the coins add up, and no order pays twice" (moves: List<Move>) {
+  var loft = new_loft(), hours = 0, served = Set<Season>()
+  for move in moves {
+    hours += if move is :stay_away(away) { Int(away) } else { 1 }
+    loft = loft.at(hour(hours))
+    before = copy loft
+    loft.make(move, edit served) catch _ { expect loft == before }
+
+    expect loft.everything_poured_together() == loft.cellar.pressed
+    expect loft.cellar.rack.size + loft.journal.sold_labels.size == loft.cellar.bottles_made
+    expect loft.coins_by_the_records() == loft.coins
+  }
 }
