@@ -14,6 +14,7 @@ import server/saved_state
 import server/saved_state_disk
 import ./access
 import ./api/accounts
+import ./api/almanac
 import ./api/barrels
 import ./api/books
 import ./api/bottles
@@ -36,6 +37,7 @@ fn add_routes(edit router: http.Router<Text>) {
   records.add_routes(edit router)
   standing_orders.add_routes(edit router)
   selling.add_routes(edit router)
+  almanac.add_routes(edit router)
   router.health("/healthz", () => true)
 }
 

@@ -21,6 +21,15 @@ fn log_in(name: Str) -> TestClient {
     .with_login(anonymous().post("/login", "name={name}&password={name}+password", :form))
 }
 
+test "anyone can read about the fruits and the woods" with scenarios {
+  with_server(() => {
+    page = anonymous().get("/")
+    expect page.text_at("fruits.2.fruit") == "apple"
+      and page.text_at("fruits.2.ripe_in") == "autumn"
+    expect page.text_at("woods.0.adds") == "vanilla"
+  })
+}
+
 test "seasons pass from the moment of joining, even while the server is down" with scenarios {
   with_server(() => {
     ann = sign_up("ann")
