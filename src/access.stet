@@ -24,11 +24,14 @@ pub fn writer_for(tx: Tx) -> Player {
   Player { reader: private_rows.read_as(tx.user_id) }
 }
 
-// The player's loft, with every season up to `now` played out.
-pub fn Player.loft(self, state: State, now: Moment) -> Loft {
+// The player's loft as it was last saved.
+pub fn Player.saved_loft(self, state: State) -> Loft {
   stored = error.found(state.lofts.get(@reader.owner))
-  error.found(stored.read(@reader)).at(now)
+  error.found(stored.read(@reader))
 }
+
+// The player's loft, with every season up to `now` played out.
+pub fn Player.loft(self, state: State, now: Moment) -> Loft { @saved_loft(state).at(now) }
 
 pub fn Player.save(self, edit state: State, take loft: Loft) {
   owner = @reader.owner

@@ -287,6 +287,20 @@ test "when requests race for one order or one bottle, only one is paid" with sce
   })
 }
 
+test "a long absence that's saved in stages comes out as it was shown" with scenarios {
+  away = each(200h, day * 20_000)
+  with_server(() => {
+    _ = sign_up("ann").post("/standing-orders", yearly_order)
+    move_clock(away)
+    ann = log_in("ann")
+    paths = ["/bottles?limit=200", "/harvests", "/records?limit=200", "/records?before=150"]
+    shown = paths.map(path => ann.get(path).body)
+    statuses = tasks.map_index(2, _ => ann.delete("/standing-orders/1").status())
+    expect statuses.has(204) and statuses.has(404)
+    expect paths.map(path => ann.get(path).body) == shown
+  })
+}
+
 fn bottle_one(client: TestClient, attempt: Int) -> Reply {
   client.with_header("idempotency-key", "key-{attempt}").post("/barrels/1/bottle", `{"bottles":1}`)
 }
@@ -295,7 +309,7 @@ test "whatever fails, an acknowledged bottle is kept and a retry doesn't draw tw
     with scenarios {
   with_server(() => {
     ann = sign_up("ann")
-    move_clock(2h)
+    move_clock(70h)  // This is long enough that a stage is saved before the move.
     replies = simulate(() => tasks.map_index(3, attempt => bottle_one(ann, attempt)))
     for reply in replies {
       if reply.end is not :status(201) { continue }

@@ -10,7 +10,7 @@ import ./game/loft { Loft }
 pub type History<T: store.Row + Copy + Owned> = store.Table<(Text, Int), Private<T>, store.OnDisk>
 
 pub type State {
-  // By player. A loft is stored as its player's last move left it.
+  // By player. The seasons since a loft was saved are played out whenever it's read.
   pub lofts: store.Table<Text, Private<Loft>> = store.Table(),
   pub records: History<Record> = store.Table(),
   pub sold_bottles: History<Bottle> = store.Table(),

@@ -16,13 +16,13 @@ pub fn look<T: Copy + Owned>(
   database.read(request, state => show(access.viewer_for(caller).loft(state, now)))
 }
 
-// Brings the loft up to date, makes a move and saves it, all in one change. If the game refuses the
-// move, nothing is saved.
+// Makes a move in the loft as it stands now, and saves it unless the game refuses it.
 pub fn play(
   caller: SignedIn<Text>,
   request: Request,
   make_move: pure fn(edit Loft) -> Response fails Refusal,
 ) -> Response {
+  catch_up(caller, request)
   database.write(request, caller, (state, tx) => {
     player = access.writer_for(tx)
     var loft = player.loft(state, tx.now)
@@ -30,6 +30,22 @@ pub fn play(
     player.save(edit state, loft)
     response
   })
+}
+
+// Saves most of a long absence in stages, each a change of its own. Playing it out in one could
+// hold up other players, and pass the time limit on a change, so that this one could never move
+// again. A stage is just a check-in, so it makes no difference to the game.
+fn catch_up(caller: SignedIn<Text>, request: Request) {
+  now = Clock.now()
+  while database.read(
+    request,
+    state => access.viewer_for(caller).saved_loft(state).stage_toward(now),
+  ) is some(stage) {
+    database.change(caller, (state, tx) => {
+      player = access.writer_for(tx)
+      player.save(edit state, player.loft(state, stage))
+    })
+  }
 }
 
 fn http_error(reason: Refusal) -> error.Error {

@@ -66,6 +66,14 @@ pub proof fn checking_in_changes_nothing(loft: Loft, visit: Moment, end: Moment)
   waiting_in_two_parts(loft, loft.calendar.season_at(visit), loft.calendar.season_at(end))
 }
 
+const seasons_per_stage = 64
+
+// A time partway to `now`, if getting there in one go could take long.
+pub fn Loft.stage_toward(self, now: Moment) -> Moment? {
+  stage = @calendar.end_of(@season + seasons_per_stage - 1)
+  if stage < now and not @cellar.is_dry() { stage } else { none }
+}
+
 fn Loft.in_season(take self, season: Season) -> Loft {
   claim identical(after_waiting(old self, season), some(result))
   claim identical(result.calendar, old @calendar)
