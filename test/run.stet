@@ -2,16 +2,28 @@
 import exec
 import json { Json }
 import settings
+import tasks
 import unix
 import web
 
 data Login is Json { name: Text, password: Text }
 data Joined is Json { token: Text }
+data Rack is Json { bottles: List<json.RawJson> }
+data Offer is Json { bottles: List<Int> }
+data Purse is Json { coins: Int }
+
+const rack_size = 200
 
 // Starts the server, and waits until it says that it's ready.
 fn start() -> exec.Child {
   program = settings.program("PROGRAM") else panic("PROGRAM isn't set")
-  options = exec.Start { output: :pipe, error: :inherit, overrides: exec.any_environment() }
+  options = exec.Start {
+    output: :pipe,
+    error: :inherit,
+    settings: [exec.EnvVar { name: "SEASON_SECONDS", value: "1" }],
+    overrides: exec.any_environment(),
+  }
+
   :started(server) = exec.start(program, options) else panic("the server didn't start")
   if Exec.stream(server, :output)?.next() is none { panic("the server didn't start") }
   server
@@ -23,12 +35,31 @@ fn main() {
   login = Login { name: "ann", password: "a long password" }
   token = api.post_json<Joined>("/join", json.encode(login)).token
   api.auth = web.bearer_from_secret(copy token, url)
-  loft = api.get_json<json.RawJson>("/loft")
 
-  // The loft is really on the disk.
+  // Fill the rack, with the last 80 bottles left to a standing order.
+  for number in [2, 3] {
+    _ = api.post_json<Rack>("/barrels/{number}/bottle", `{"bottles":60}`)
+  }
+
+  _ = api.post_json<json.RawJson>(
+    "/standing-orders",
+    `{"barrels":[1,2,3],"bottles":80,"every_seasons":1}`,
+  )
+
+  // It runs while the server is down.
+  _ = exec.stop(server, :kill, 0s)
+  _ = tasks.sleep(2500ms)
+  server = start()
+  rack = api.get_json<Rack>("/bottles?limit=200").bottles
+  if rack.size != rack_size { panic("the standing order didn't fill the rack") }
+
+  // This is the largest sale there can be, and its labels are really on the disk.
+  offer = Offer { bottles: List.filled_by(rack_size, at => at + 1) }
+  if api.post_json<Purse>("/market", json.encode(offer)).coins != 400 { panic("the sale is wrong") }
   _ = exec.stop(server, :kill, 0s)
   server = start()
-  if api.get_json<json.RawJson>("/loft") != loft { panic("the loft is lost") }
+  if api.get_json<Purse>("/loft").coins != 400 { panic("the coins are lost") }
+  if api.get_json<json.RawJson>("/bottles/200") != rack[0] { panic("a label has changed") }
 
   // On Windows, :term is a kill.
   stopped = exec.stop(server, :term, 10s)
