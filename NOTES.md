@@ -16,6 +16,30 @@
 3. Checking in more often never changes how my barrels mature.
 4. What's drawn from a barrel is a fair share of every year in it, and a bottle's label never
    changes afterward.
-5. A standing order only partly draws a barrel, and only tops one up from a younger one.
+5. A standing order only partly draws a barrel, and never tops one up from an older one.
 6. No bottle is sold twice, and no shop order pays twice.
 7. Nobody else can see or change my loft.
+
+## Other rules
+- A game begins in the spring of year 7. Its seasons turn from the moment of joining, even while the
+  server is down. Ages count whole seasons, however late in one the fruit was pressed.
+- If the machine's clock is set back, a loft goes back no further than it was last saved.
+- Each season has one fruit, and a crop of 20 to 45 liters that can be pressed only in that season.
+  Every player gets the same crops and shop orders on the same game dates.
+- A drop is 0.05 ml, a bottle is 250 ml and a barrel is 30 liters. Volumes are shown exactly, and
+  averages, percentages and flavors are rounded down.
+- A loft holds 12 barrels and 200 bottles. The nth barrel that's bought costs 200 × n² coins.
+- Each season a barrel loses 5 ml, and 0.1% to 1% more by its wood and the heat. One that's never
+  refilled is dry within 300 years. Once they all are, nothing more is recorded.
+- At the turn of a season, barrels mature first, and then standing orders run in the order that they
+  were left. An order first runs `every_seasons` after it's left. That's 1 to 400, for 1 to 80 bottles.
+- A barrel can be in one standing order. A run ranks its barrels once, at the start. It skips the
+  empty ones, and takes those of equal age as they were listed.
+- A run that's short of vinegar or rack space bottles what it can, says so in the records, and still
+  tops up. Bottling by hand is all or nothing, and may empty a barrel.
+- The shop posts one order each season, for 2 to 6 bottles, which is open for 24 seasons. It's
+  filled all at once, and each bottle has to meet it. Sharpness is judged as the label shows it.
+- A customer tips 1% for each point of their favorite flavor. The market pays 2 coins for a bottle,
+  or nothing if it averages under a year.
+- Records and labels are kept until the player deletes their account.
+- A player may have eight requests open at once, and the next gets 429.
