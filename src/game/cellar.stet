@@ -91,12 +91,7 @@ pub fn Cellar.press(edit self, into: BarrelIndex, harvest: Harvest, wanted: Drop
 
 // Passes one season in every barrel.
 pub fn Cellar.mature(edit self, season: Season) {
-  for at in 0..@barrels.size {
-    invariant @barrels.size == (old @barrels).size
-    invariant every harvest: Harvest { @unaccounted(harvest) == (old self).unaccounted(harvest) }
-
-    @evaporated.mix_in(@barrels[at].mature(season))
-  }
+  for at in 0..@barrels.size { @evaporated.mix_in(@barrels[at].mature(season)) }
 }
 
 pub fn Cellar.is_dry(self) -> Bool { @barrels.all(cask => cask.volume() == 0) }

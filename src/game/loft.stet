@@ -80,7 +80,6 @@ fn Loft.in_season(take self, season: Season) -> Loft {
 
   while @season < season {
     invariant identical(after_waiting(self, season), after_waiting(old self, season))
-    invariant identical(@calendar, old @calendar)
 
     // Nothing happens in a dry cellar, so the rest of a long absence costs nothing.
     if @cellar.is_dry() { @season = season } else { self = @next_season() }

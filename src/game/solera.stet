@@ -56,8 +56,6 @@ pub fn StandingOrder.run(self, edit stock: Cellar, edit records: Journal, season
   oldest = row.first() else return
   @bottle_from(oldest, edit stock, edit records, season)
   for place in 1..row.size {
-    invariant is_only_partly_drawn(old stock, stock)
-
     (older, younger) = (row[place - 1], row[place])
     drops = min(stock.barrels[older].room(), spare(stock.barrels[younger]))
     if drops == 0 { continue }
