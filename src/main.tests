@@ -4,10 +4,9 @@ import tasks
 import server/access_test { Customer }
 import server/request_search
 import server/scenarios {
-  Reply, TestClient, anonymous, as_user, becomes_true, day, kill, move_clock, start, stored_rows,
-  wait,
+  Reply, TestClient, anonymous, as_user, becomes_true, count_files_containing, day, kill,
+  move_clock, start, stored_rows, wait,
 }
-import server/scenarios_disk { disk_store_rows }
 import server/two_worlds
 
 fn with_server(scenario: fn()) { scenarios.run(main, scenario) }
@@ -369,17 +368,18 @@ test "nobody else can tell what Ann does in her loft" with scenarios {
   })
 }
 
-test "an old session needs the password to delete the account" with scenarios {
+test "leaving takes an old session's password, and erases the player's rows" with scenarios {
   with_server(() => {
     ann = sign_up("ann")
+    id = anonymous().post("/login", "name=ann&password=ann+password", :form).text_at("id")
     _ = ann.post("/barrels/1/bottle", `{"bottles":1}`)
-    expect disk_store_rows("records").size == 1
+    _ = ann.post("/market", `{"bottles":[1]}`)
     wait(day)
     expect ann.delete("/me").status() == 403
+    expect count_files_containing(id) > 0  // Each of her rows has her id in it.
+
     expect ann.call("DELETE", "/me", `{"password":"ann password"}`).status() == 204
-    expect becomes_true(
-      1m,
-      () => ["lofts", "records"].all(name => disk_store_rows(name).is_empty()),
-    )
+    wait(day * 2)
+    expect count_files_containing(id) == 0
   })
 }
