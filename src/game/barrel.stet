@@ -42,6 +42,8 @@ pub fn Barrel.draw(edit self, drops: Drops) -> Vinegar {
     @drops_of(harvest) + result.blend.drops_of(harvest) == (old self).drops_of(harvest)
   }
 
+  claim blend.is_fair_draw(result.blend, old @vinegar.blend)
+
   Vinegar { blend: @vinegar.blend.draw(drops), flavor: @vinegar.flavor }
 }
 
@@ -60,6 +62,8 @@ pub fn Barrel.mature(edit self, season: Season) -> Blend {
   claim every harvest: Harvest {
     @drops_of(harvest) + result.drops_of(harvest) == (old self).drops_of(harvest)
   }
+
+  claim blend.is_fair_draw(result, old @vinegar.blend)
 
   if @volume() == 0 { return Blend.empty() }
   @vinegar.flavor.spend_season_in(@wood)

@@ -78,6 +78,21 @@ pub fn Blend.mix_in(edit self, other: Blend) {
   }
 }
 
+// Whether `part` has each harvest to less than `slack` drops from its exact share of `whole`.
+pub spec fn is_share_of(part: Blend, whole: Blend, slack: Int) -> Bool {
+  whole.volume == 0 or every harvest: Harvest {
+    (part.drops_of(harvest) * whole.volume - whole.drops_of(harvest) * part.volume).abs()
+      < slack * whole.volume
+  }
+}
+
+// Each harvest is less than a drop from its exact share. Rounding never hides the youngest, which
+// would let a bottle pass for older than the barrel that it came from.
+pub spec fn is_fair_draw(part: Blend, whole: Blend) -> Bool {
+  is_share_of(part, whole, 1)
+    and (part.volume == 0 or whole.youngest() is not some(latest) or part.drops_of(latest) > 0)
+}
+
 // Takes out `drops`, with each harvest in proportion.
 pub fn Blend.draw(edit self, drops: Drops) -> Blend {
   require drops <= @volume
@@ -88,14 +103,7 @@ pub fn Blend.draw(edit self, drops: Drops) -> Blend {
     @drops_of(harvest) + result.drops_of(harvest) == (old self).drops_of(harvest)
   }
 
-  // Each harvest's share is less than a drop from its exact one.
-  claim every harvest, held in old @parts {
-    (result.drops_of(harvest) * old @volume - held * drops).abs() < old @volume
-  }
-
-  // Rounding never hides the youngest harvest, which would let a bottle pass for older than the
-  // barrel that it came from.
-  claim if drops > 0 and (old self).youngest() is some(latest) { result.drops_of(latest) > 0 }
+  claim is_fair_draw(result, old self)
 
   youngest = @youngest() else return Blend {}
 

@@ -1,5 +1,7 @@
 // Every place that vinegar can be, and the books that account for it. Only this module can move a
 // drop, so its claims cover whatever the rest of the game does.
+part proofs/bottling
+
 import server/store
 import ./barrel { Barrel, Vinegar }
 import ./blend { Blend, Drops, Harvest }
@@ -106,6 +108,16 @@ pub spec fn has_lost_at_most(before: Cellar, after: Cellar, source: Int, drops: 
 pub fn Cellar.pour(edit self, source: BarrelIndex, into: BarrelIndex, drops: Drops) {
   claim has_lost_at_most(old self, self, source, drops)
 
+  // What the other barrel gains is a fair draw from this one.
+  claim source == into or any moved: Blend {
+    moved.volume == drops
+      and blend.is_fair_draw(moved, (old @barrels)[source].vinegar.blend)
+      and every harvest: Harvest {
+        @barrels[into].drops_of(harvest)
+          == (old @barrels)[into].drops_of(harvest) + moved.drops_of(harvest)
+      }
+  }
+
   drawn = @barrels[source].draw(drops)
   @barrels[into].pour_in(drawn)
 }
@@ -127,14 +139,35 @@ pub fn Cellar.fill_bottles(
     has_lost_at_most(old self, self, source, count * bottle_size)
   }
 
+  // Rounding doesn't build up. Even the last bottle has each harvest to less than two drops from
+  // its share of the barrel as the player saw it.
+  claim if succeeds {
+    @rack.size == old @rack.size + count and every at in old @rack.size..@rack.size {
+      blend.is_share_of(@rack[at].vinegar.blend, (old @barrels)[source].vinegar.blend, 2)
+    }
+  }
+
   volume = @barrels.get(source)?.volume() else fail Refusal.no_such_barrel
   if count * bottle_size > volume { fail Refusal.not_enough_vinegar }
   if count > @rack_room() { fail Refusal.rack_full }
   first = @bottles_made + 1
+  spec start = @barrels[source].vinegar.blend
   for done in 0..count {
     invariant has_lost_at_most(old self, self, source, done * bottle_size)
+    invariant @rack.size == old @rack.size + done
+    invariant has_not_drifted(start, @barrels[source].vinegar.blend)
+    invariant every at in old @rack.size..@rack.size {
+      blend.is_share_of(@rack[at].vinegar.blend, start, 2)
+    }
 
+    spec before = @barrels[source].vinegar.blend
     @fill_bottle(source, season)
+    proof one_more_bottle(
+      start,
+      before,
+      @rack[@rack.size - 1].vinegar.blend,
+      @barrels[source].vinegar.blend,
+    )
   }
 
   first
@@ -143,6 +176,14 @@ pub fn Cellar.fill_bottles(
 // Each bottle is a draw of its own, so its label is exact to the drop.
 fn Cellar.fill_bottle(edit self, source: BarrelIndex, season: Season) {
   claim has_lost_at_most(old self, self, source, bottle_size)
+  claim @rack.last() is some(filled)
+    and identical(@rack, old @rack + [filled])
+    and blend.is_fair_draw(filled.vinegar.blend, (old @barrels)[source].vinegar.blend)
+    and is_split(
+      (old @barrels)[source].vinegar.blend,
+      filled.vinegar.blend,
+      @barrels[source].vinegar.blend,
+    )
 
   vinegar = @barrels[source].draw(bottle_size)
   @bottles_made += 1

@@ -39,3 +39,12 @@ test "bottling stops at the bottom of the barrel, and at the end of the rack" {
   expect cellar.fill_bottles(1, 80, 4) == 121
   expect cellar.rack.map(racked => Int(racked.number)) == List.filled_by(200, at => at + 1)
 }
+
+test "a few young drops go into the first bottles of a batch, one each" {
+  var cellar = two_barrels()
+  _ = cellar.press(0, 1, 300_000)
+  _ = cellar.press(0, 9, 3)
+  _ = cellar.fill_bottles(0, 5, 9)
+  expect cellar.rack.map(racked => racked.drops_of(9)) == [1, 1, 1, 0, 0]
+  expect cellar.barrels[0].drops_of(9) == 0
+}
