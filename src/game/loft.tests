@@ -1,3 +1,5 @@
+import random
+import ./barrel { Barrel }
 import ./blend { Blend }
 
 fn new_loft() -> Loft { Loft.inherited(Calendar(Moment.epoch(), 3600)) }
@@ -45,24 +47,31 @@ type Move =
   | stay_away(u8)
   | fill(AnyBarrel, Few?)
   | fill_bottles(AnyBarrel, BottleCount)
-  | leave_order(AnyBarrel, AnyBarrel, BottlesPerRun, Few)
+  | leave_order(
+    first: AnyBarrel,
+    more: AnyBarrel,
+    listing: u8,
+    bottles: BottlesPerRun,
+    interval: Few,
+  )
   | cancel_order(Few)
   | serve_customers
   | sell_some(Few)
   | buy_barrel(Wood)
+
+fn shuffled_row(first: Int, count: Size, seed: u8) -> List<BarrelIndex> {
+  var row = List.filled_by(count, at => BarrelIndex(first + at)), dice = random.new(seed)
+  dice.shuffle(edit row)
+  row
+}
 
 fn Loft.make(edit self, move: Move, edit served: Set<Season>) {
   match move {
     :stay_away(_) => {}
     :fill(into, liters) => @fill(into, liters.map(count => Drops(count * drops_per_liter)))
     :fill_bottles(source, count) => @fill_bottles(source, count)
-    :leave_order(first, more, bottles, interval) => {
-      _ = @leave_standing_order(
-        List.filled_by(more + 1, at => BarrelIndex(first + at)),
-        bottles,
-        interval,
-      )
-    }
+    :leave_order(first, more, listing, bottles, interval) =>
+      _ = @leave_standing_order(shuffled_row(first, more + 1, listing), bottles, interval)
     :cancel_order(number) => @cancel_standing_order(number)
     :serve_customers => for posted in shop.first_open(@season)..@season + 1 {
       _ = @fill_order(posted, shop.order_posted_in(posted).best_from(@cellar.rack)) catch _ {
@@ -105,5 +114,66 @@ test "in any game, the drops and the coins add up, and no order pays twice" (mov
     expect loft.everything_poured_together() == loft.cellar.pressed
     expect loft.cellar.rack.size + loft.journal.sold_labels.size == loft.cellar.bottles_made
     expect loft.coins_by_the_records() == loft.coins
+  }
+}
+
+fn plain_is_older(first: Barrel, second: Barrel) -> Bool {
+  var balance = 0
+  for harvest, drops in first.vinegar.blend.parts { balance -= harvest * drops * second.volume() }
+  for harvest, drops in second.vinegar.blend.parts { balance += harvest * drops * first.volume() }
+  balance > 0
+}
+
+// A standing order's run as NOTES.md describes it. It shares no code with solera.stet.
+fn plain_run(edit stock: Cellar, order: StandingOrder, season: Season) {
+  var row = List<BarrelIndex>()
+  for index in order.barrels {
+    cask = stock.barrels[index]
+    if cask.volume() == 0 { continue }
+    row.insert(row.count(ranked => not plain_is_older(cask, stock.barrels[ranked])), index)
+  }
+
+  oldest = row.first() else return
+  for _ in 0..order.bottles {
+    if stock.barrels[oldest].volume() < 205_000 or stock.rack.size == 200 { break }
+    _ = stock.fill_bottles(oldest, 1, season)
+  }
+
+  for place in 1..row.size {
+    room = 600_000 - stock.barrels[row[place - 1]].volume()
+    spare = stock.barrels[row[place]].volume() - 200_000
+    if min(room, spare) > 0 { stock.pour(row[place], row[place - 1], min(room, spare)) }
+  }
+}
+
+fn Loft.plain_next_cellar(self) -> Cellar {
+  var stock = copy @cellar
+  stock.mature(@season)
+  for order in @standing_orders {
+    if (@season + 1 - order.left_in) % order.every_seasons == 0 {
+      plain_run(edit stock, order, @season + 1)
+    }
+  }
+
+  stock
+}
+
+test "in any game, standing orders bottle from the oldest and refill from the next, on their dates" (
+  listing: u8,
+  bottles: Few,
+  interval: Few,
+  moves: List<Move>,
+) {
+  var loft = Loft { ..new_loft(), coins: 1000 }, hours = 0, served = Set<Season>()
+  _ = loft.leave_standing_order(shuffled_row(0, 4, listing), bottles, interval)
+  for move in moves {
+    for _ in 0..if move is :stay_away(away) { Int(away) } else { 1 } {
+      expected = loft.plain_next_cellar()
+      hours += 1
+      loft = loft.at(hour(hours))
+      expect loft.cellar == expected
+    }
+
+    loft.make(move, edit served) catch _ {}
   }
 }

@@ -1,4 +1,6 @@
 // Standing orders: bottle from the oldest of some barrels, and refill each from the next.
+part proofs/ranking
+
 import ./barrel { Barrel }
 import ./blend { Drops, drops_per_liter }
 import ./bottle { bottle_size }
@@ -24,18 +26,79 @@ pub data StandingOrder {
 
 // An order keeps no count of its own, so its runs fall in the same seasons whatever else happens.
 pub fn StandingOrder.next_run(self, after: Season) -> Season {
+  claim if after >= @left_in {
+    after < result <= after + @every_seasons and (result - @left_in) % @every_seasons == 0
+  }
+
   after + @every_seasons - (after - @left_in) % @every_seasons
 }
 
-// Compares average ages exactly.
+// The harvest dates of all the drops in a barrel, added up.
+spec fn sum_of_dates(cask: Barrel) -> Int {
+  cask.vinegar.blend.parts.entry_list().sum(part => part.value * part.key)
+}
+
+// Whether the first barrel's average drop was harvested earlier than the second's.
+spec fn is_older_on_average(first: Barrel, second: Barrel) -> Bool {
+  sum_of_dates(first) * second.volume() < sum_of_dates(second) * first.volume()
+}
+
+fn add_up_dates(cask: Barrel) -> i128 {
+  claim result == sum_of_dates(cask)
+  claim 0 <= result <= barrel.capacity << 56
+
+  var total: i128 = 0
+  parts = cask.vinegar.blend.parts.entry_list()
+  for at, part in parts {
+    invariant total == parts[..at].sum(seen => seen.value * seen.key)
+    invariant 0 <= total <= parts[..at].sum(seen => seen.value) << 56
+
+    total += i128(part.value) * part.key
+  }
+
+  total
+}
+
+// Compares average ages exactly. A sort is only proved right if its comparison can't overflow.
 fn is_older(first: Barrel, second: Barrel) -> Bool {
-  i128(first.vinegar.blend.total(harvest => harvest)) * second.volume()
-    < i128(second.vinegar.blend.total(harvest => harvest)) * first.volume()
+  claim result == is_older_on_average(first, second)
+  claim never panics
+
+  add_up_dates(first) * second.volume() < add_up_dates(second) * first.volume()
+}
+
+// Whether this is one of the order's barrels, and has vinegar in it.
+spec fn StandingOrder.works_on(self, stock: Cellar, index: BarrelIndex) -> Bool {
+  @barrels.has(index) and index < stock.barrels.size and stock.barrels[index].volume() > 0
+}
+
+// Whether the order works on both barrels, and the first is at least as old as the second.
+spec fn StandingOrder.may_rank_ahead(
+  self,
+  stock: Cellar,
+  first: BarrelIndex,
+  second: BarrelIndex,
+) -> Bool {
+  @works_on(stock, first)
+    and @works_on(stock, second)
+    and not is_older_on_average(stock.barrels[second], stock.barrels[first])
+}
+
+spec fn StandingOrder.is_oldest(self, stock: Cellar, index: BarrelIndex) -> Bool {
+  @works_on(stock, index) and every other in @barrels {
+    not @works_on(stock, other) or @may_rank_ahead(stock, index, other)
+  }
 }
 
 // Leaves out the empty barrels, which have no age. Those of equal age stay as they were listed.
 pub fn StandingOrder.oldest_first(self, stock: Cellar) -> List<BarrelIndex> {
+  claim every index: BarrelIndex { result.has(index) == @works_on(stock, index) }
+  claim every later in 0..result.size {
+    every earlier in 0..later { @may_rank_ahead(stock, result[earlier], result[later]) }
+  }
+
   var row = @barrels.filter(index => stock.barrels[index].volume() > 0)
+  proof ages_can_be_sorted(stock.barrels, row)
   row.sort_with((first, second) => is_older(stock.barrels[first], stock.barrels[second]))
   row
 }
@@ -51,6 +114,20 @@ spec fn is_only_partly_drawn(before: Cellar, after: Cellar) -> Bool {
 
 pub fn StandingOrder.run(self, edit stock: Cellar, edit records: Journal, season: Season) {
   claim is_only_partly_drawn(old stock, stock)
+
+  // It bottles only from the oldest of its barrels, and never tops one up from an older one. Both
+  // go by their ages at the start of the run.
+  claim before Cellar.fill_bottles(_, source, _, _) { @is_oldest(old stock, source) }
+  claim before Cellar.pour(_, source, into, _) { @may_rank_ahead(old stock, into, source) }
+  claim never uses Barrel.draw except [Cellar.fill_bottles, Cellar.pour]
+
+  // It fills all the bottles that were ordered, as far as the oldest barrel and the rack allow.
+  claim if @oldest_first(old stock).first() is some(source) {
+    stock.rack.size - old stock.rack.size == min(
+      Int(@bottles),
+      min(max((old stock).barrels[source].volume() - 200_000, 0) / 5000, 200 - old stock.rack.size),
+    )
+  }
 
   row = @oldest_first(stock)
   oldest = row.first() else return
