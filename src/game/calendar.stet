@@ -30,6 +30,11 @@ pub fn Calendar.new(arrived_at: Moment, season_seconds: SeasonSeconds) -> Calend
 }
 
 pub fn Calendar.season_at(self, now: Moment) -> Season {
+  // A season has passed for each whole `season_seconds` since the player arrived.
+  spec elapsed = max(now.micros() - @arrived_at.micros(), 0)
+  spec length = @season_seconds * 1_000_000
+  claim (result - arrival) * length <= elapsed < (result - arrival + 1) * length
+
   if now < @arrived_at { return arrival }  // The machine's clock has been set back.
   arrival + (now - @arrived_at).seconds() / @season_seconds
 }

@@ -34,12 +34,9 @@ pub type Cellar {
     every earlier in @rack[..i] { earlier.number < racked.number }
   }
 
-  // A bottle never changes, and never comes back once it has left the rack.
-  claim every method {
-    @bottles_made >= old @bottles_made and every racked in @rack {
-      racked.number > old @bottles_made or any was in old @rack { identical(was, racked) }
-    }
-  }
+  claim every method { keeps_its_bottles(old self, self) }
+  claim every method except [press] { identical(@pressed, old @pressed) }
+  claim every method except [fill_bottles, fill_bottle] { @bottles_made == old @bottles_made }
 
 pub Cellar is store.Row
 pub Cellar is Equal
@@ -52,6 +49,27 @@ pub spec fn Cellar.unaccounted(self, harvest: Harvest) -> Int {
     - @rack.sum(racked => racked.drops_of(harvest))
     - @sold.drops_of(harvest)
     - @evaporated.drops_of(harvest)
+}
+
+// A bottle never changes, and never comes back once it has left the rack.
+pub spec fn keeps_its_bottles(before: Cellar, after: Cellar) -> Bool {
+  after.bottles_made >= before.bottles_made and every racked in after.rack {
+    racked.number > before.bottles_made or any was in before.rack { identical(was, racked) }
+  }
+}
+
+// Whatever has been pressed is booked to this harvest.
+pub spec fn is_pressed_in(before: Cellar, after: Cellar, season: Season) -> Bool {
+  every harvest: Harvest {
+    harvest == season or after.pressed.drops_of(harvest) == before.pressed.drops_of(harvest)
+  }
+}
+
+// Every new bottle on the rack is dated from `first` to `last`.
+pub spec fn is_bottled_in(before: Cellar, after: Cellar, first: Int, last: Int) -> Bool {
+  every racked in after.rack {
+    racked.number <= before.bottles_made or first <= racked.bottled <= last
+  }
 }
 
 // A barrel's place in `barrels`. Barrels are never removed, so it's good forever.
@@ -79,6 +97,8 @@ pub fn Cellar.crop_left(self, harvest: Harvest) -> Drops {
 // Presses fruit straight into a barrel, and returns how much. With no amount, it presses as much as
 // the crop and the barrel allow.
 pub fn Cellar.press(edit self, into: BarrelIndex, harvest: Harvest, wanted: Drops?) -> Drops {
+  claim is_pressed_in(old self, self, harvest)
+
   room = @barrels.get(into)?.room() else fail Refusal.no_such_barrel
   left = @crop_left(harvest)
   drops = wanted else min(room, left)
@@ -135,6 +155,7 @@ pub fn Cellar.fill_bottles(
   count: BottleCount,
   season: Season,
 ) -> BottleNumber {
+  claim is_bottled_in(old self, self, season, season)
   claim if succeeds {
     has_lost_at_most(old self, self, source, count * bottle_size)
   }
@@ -178,6 +199,7 @@ fn Cellar.fill_bottle(edit self, source: BarrelIndex, season: Season) {
   claim has_lost_at_most(old self, self, source, bottle_size)
   claim @rack.last() is some(filled)
     and identical(@rack, old @rack + [filled])
+    and filled.bottled == season
     and blend.is_fair_draw(filled.vinegar.blend, (old @barrels)[source].vinegar.blend)
     and is_split(
       (old @barrels)[source].vinegar.blend,

@@ -1,5 +1,5 @@
 // One player's whole game. Nothing here reads a clock or a disk.
-part proofs/checking_in
+part rules, proofs/checking_in
 
 import server/store
 import ./blend { Drops, drops_per_liter }
@@ -22,6 +22,11 @@ pub type Loft {
   pub readonly coins: Size = 0,
   filled_orders: List<Season> = [],  // Only the recent ones, which would otherwise be open.
 }
+  claim every method { follows(old self, self) }
+
+  // A move takes no time, so what it presses or bottles has the date of the season that it's made
+  // in.
+  claim every method { @season == old @season }
 
 pub Loft is store.Row
 pub Loft is Equal
@@ -51,7 +56,12 @@ pub fn Loft.inherited(dates: Calendar) -> Loft {
 }
 
 // The loft as it stands at `now`. If the clock has been set back, it waits for it to catch up.
-pub fn Loft.at(take self, now: Moment) -> Loft { @in_season(@calendar.season_at(now)) }
+pub fn Loft.at(take self, now: Moment) -> Loft {
+  claim result.season == max(@season, @calendar.season_at(now))
+  claim follows_untouched(self, result)
+
+  @in_season(@calendar.season_at(now))
+}
 
 // A loft that was brought up to date at some time in between ends up exactly like one that wasn't.
 // The calls that don't return need tallies near 2^56 drops, which is billions of harvests.
@@ -76,10 +86,12 @@ pub fn Loft.stage_toward(self, now: Moment) -> Moment? {
 
 fn Loft.in_season(take self, season: Season) -> Loft {
   claim identical(after_waiting(old self, season), some(result))
-  claim identical(result.calendar, old @calendar)
+  claim result.season == max(old @season, season)
+  claim follows_untouched(old self, result)
 
   while @season < season {
     invariant identical(after_waiting(self, season), after_waiting(old self, season))
+    invariant follows_untouched(old self, self)
 
     // Nothing happens in a dry cellar, so the rest of a long absence costs nothing.
     if @cellar.is_dry() { @season = season } else { self = @next_season() }
@@ -90,11 +102,13 @@ fn Loft.in_season(take self, season: Season) -> Loft {
 
 fn Loft.next_season(take self) -> Loft {
   claim result.season == old @season + 1
-  claim identical(result.calendar, old @calendar)
+  claim follows_untouched(old self, result)
 
   @mature()
   @season += 1
   for order in @standing_orders {
+    invariant follows_untouched(old self, self)
+
     if order.next_run(@season - 1) == @season { order.run(edit @cellar, edit @journal, @season) }
   }
 

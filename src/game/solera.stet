@@ -115,6 +115,10 @@ spec fn is_only_partly_drawn(before: Cellar, after: Cellar) -> Bool {
 pub fn StandingOrder.run(self, edit stock: Cellar, edit records: Journal, season: Season) {
   claim is_only_partly_drawn(old stock, stock)
 
+  claim cellar.keeps_its_bottles(old stock, stock)
+  claim cellar.is_bottled_in(old stock, stock, season, season)
+  claim identical(stock.pressed, old stock.pressed)
+
   // It bottles only from the oldest of its barrels, and never tops one up from an older one. Both
   // go by their ages at the start of the run.
   claim before Cellar.fill_bottles(_, source, _, _) { @is_oldest(old stock, source) }
