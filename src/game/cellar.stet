@@ -212,10 +212,28 @@ fn Cellar.fill_bottle(edit self, source: BarrelIndex, season: Season) {
   @rack.push(Bottle { number: @bottles_made, barrel_index: source, bottled: season, vinegar })
 }
 
+// Whether these are the numbers of different bottles, which are all on the rack.
+pub spec fn Cellar.has_on_rack(self, numbers: [BottleNumber]) -> Bool {
+  numbers.all_distinct(number => number) and every number in numbers {
+    any racked in @rack { racked.number == number }
+  }
+}
+
 // Finds these bottles on the rack, and leaves them there.
 pub fn Cellar.pick(self, numbers: [BottleNumber]) -> List<Bottle> {
+  claim succeeds == @has_on_rack(numbers)
+  claim if succeeds {
+    result.size == numbers.size
+      and identical(result, @rack.filter(racked => numbers.has(racked.number)))
+  }
+
   if Set.of(numbers).size < numbers.size { fail Refusal.listed_twice }
   picked = @rack.filter(racked => numbers.has(racked.number))
+  proof pigeonhole(picked, racked => racked.number, numbers)
+  proof if @has_on_rack(numbers) {
+    pigeonhole(numbers, number => number, picked.map(racked => racked.number))
+  }
+
   if picked.size != numbers.size { fail Refusal.not_on_rack }
   picked
 }

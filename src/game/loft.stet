@@ -27,6 +27,7 @@ pub type Loft {
   // A move takes no time, so what it presses or bottles has the date of the season that it's made
   // in.
   claim every method { @season == old @season }
+  claim every method except [sell_at_market, fill_order] { @coins <= old @coins }
 
 pub Loft is store.Row
 pub Loft is Equal
@@ -174,6 +175,10 @@ pub fn Loft.cancel_standing_order(edit self, number: Int) {
 
 // Returns what the bottles earned.
 pub fn Loft.sell_at_market(edit self, numbers: [BottleNumber]) -> Size {
+  claim succeeds == (old @cellar).has_on_rack(numbers)
+  claim if succeeds { is_sale(old self, self, numbers, result) }
+  claim if fails { identical(self, old self) }
+
   bottles = @cellar.pick(numbers)
   earned = bottles.sum(offered => offered.market_price())
   @cellar.sell(numbers)
@@ -197,12 +202,25 @@ pub fn Loft.fill_order(edit self, posted: Season, numbers: [BottleNumber]) -> Si
     }
   }
 
-  // Only an open order pays, and that closes it. No order is reopened.
-  claim if succeeds { (old self).is_open(posted) and not @is_open(posted) }
-  claim every other: Season {
-    if @is_open(other) { (old self).is_open(other) }
+  // An offer is taken exactly if the order is open, and it's the right number of suitable bottles.
+  spec wanted = shop.order_posted_in(posted)
+  claim succeeds
+    == ((old self).is_open(posted)
+      and numbers.size == wanted.bottles
+      and (old @cellar).has_on_rack(numbers)
+      and every racked in old @cellar.rack {
+        not numbers.has(racked.number) or wanted.demand.refusal(racked) is none
+      })
+
+  // That closes this order, and no other.
+  claim if succeeds {
+    every other: Season {
+      @is_open(other) == (other != posted and (old self).is_open(other))
+    }
   }
 
+  claim if succeeds { is_sale(old self, self, numbers, result) }
+  claim if succeeds { result >= wanted.demand.price() * wanted.bottles }
   claim if fails { identical(self, old self) }
 
   if posted > @season { fail Refusal.no_such_order }

@@ -33,6 +33,13 @@ pub fn Demand.refusal(self, offered: Bottle) -> Refusal? {
   claim (result == Refusal.too_young)
     == (@min_years is some(years) and not is_all_aged(offered, years))
 
+  // It's refused for no reason but those that the order gives.
+  claim (result is none)
+    == ((@min_years is not some(years) or is_all_aged(offered, years))
+      and (@share is not some(share) or has_share(offered, share))
+      and (@sharpness is not some(range)
+        or range.low <= orchard.sharpness(offered.vinegar.blend, offered.bottled) <= range.high))
+
   mixture = offered.vinegar.blend
   if @min_years is some(years) and mixture.youngest() is some(youngest) {
     if offered.bottled - youngest < years * seasons_per_year { return :too_young }
@@ -51,6 +58,13 @@ pub fn Demand.refusal(self, offered: Bottle) -> Refusal? {
 
 pub spec fn is_all_aged(offered: Bottle, years: Int) -> Bool {
   every harvest, _ in offered.vinegar.blend.parts { harvest + 4 * years <= offered.bottled }
+}
+
+spec fn has_share(offered: Bottle, share: FruitShare) -> Bool {
+  drops = offered.vinegar.blend.parts.entry_list()
+    .sum(part => if orchard.fruit_of(part.key) == share.fruit { part.value } else { 0 })
+
+  drops * 100 >= share.min_percent * bottle.bottle_size
 }
 
 // What each bottle earns, before any tip.
