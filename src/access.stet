@@ -38,7 +38,10 @@ pub fn Player.save(self, edit state: State, take loft: Loft) {
   loft.file_records(
     (number, record) => state.records.insert((owner, number), Private(owner, record))
   )
-  loft.file_labels(sold => state.sold_bottles.insert((owner, sold.number), Private(owner, sold)))
+  for sold in loft.take_labels() {
+    state.sold_bottles.insert((owner, sold.number), Private(owner, sold))
+  }
+
   state.lofts.put(owner, Private(owner, loft))
 }
 

@@ -23,9 +23,7 @@ pub type Cellar {
   pub readonly evaporated: Blend,
   pub readonly sold: Blend,  // What's in the bottles that have left the rack.
 }
-  claim every method {
-    every harvest: Harvest { @unaccounted(harvest) == (old self).unaccounted(harvest) }
-  }
+  claim every method { keeps_every_drop(old self, self) }
 
   // No two bottles share a number.
   claim every racked in @rack { racked.number <= @bottles_made }
@@ -35,6 +33,7 @@ pub type Cellar {
   }
 
   claim every method { keeps_its_bottles(old self, self) }
+  claim every method except [sell] { identical(@sold, old @sold) }
   claim every method except [press] { identical(@pressed, old @pressed) }
   claim every method except [fill_bottles, fill_bottle] { @bottles_made == old @bottles_made }
 
@@ -49,6 +48,10 @@ pub spec fn Cellar.unaccounted(self, harvest: Harvest) -> Int {
     - @rack.sum(racked => racked.drops_of(harvest))
     - @sold.drops_of(harvest)
     - @evaporated.drops_of(harvest)
+}
+
+pub spec fn keeps_every_drop(before: Cellar, after: Cellar) -> Bool {
+  every harvest: Harvest { after.unaccounted(harvest) == before.unaccounted(harvest) }
 }
 
 // A bottle never changes, and never comes back once it has left the rack.
@@ -241,12 +244,25 @@ pub fn Cellar.pick(self, numbers: [BottleNumber]) -> List<Bottle> {
 pub fn Cellar.sell(edit self, numbers: [BottleNumber]) {
   claim identical(@rack, (old @rack).filter(racked => not numbers.has(racked.number)))
 
+  // What's booked as sold is just what those bottles held.
+  spec leaving = (old @rack).filter(racked => numbers.has(racked.number))
+  claim every harvest: Harvest {
+    @sold.drops_of(harvest)
+      == (old @sold).drops_of(harvest) + leaving.sum(racked => racked.drops_of(harvest))
+  }
+
   var kept = List<Bottle>()
   for at, racked in @rack {
     invariant identical(kept, @rack[..at].filter(seen => not numbers.has(seen.number)))
     invariant every harvest: Harvest {
       @sold.drops_of(harvest) + kept.sum(seen => seen.drops_of(harvest))
         == (old @sold).drops_of(harvest) + @rack[..at].sum(seen => seen.drops_of(harvest))
+    }
+
+    invariant every harvest: Harvest {
+      @sold.drops_of(harvest)
+        == (old @sold).drops_of(harvest)
+          + @rack[..at].filter(seen => numbers.has(seen.number)).sum(seen => seen.drops_of(harvest))
     }
 
     if numbers.has(racked.number) { @sold.mix_in(racked.vinegar.blend) } else { kept.push(racked) }

@@ -26,7 +26,7 @@ pub data Record { season: Season, event: Event }
 pub type Journal {
   pub readonly filed: Size,
   pub readonly unfiled: List<Record>,
-  sold_labels: List<Bottle> = [],
+  pub readonly sold_labels: List<Bottle> = [],
 }
 
 pub Journal is store.Row
@@ -55,7 +55,4 @@ pub fn Journal.file(edit self, keep: fn(Size, Record)) {
 
 pub fn Journal.keep_labels(edit self, take sold: List<Bottle>) { @sold_labels.append(sold) }
 
-pub fn Journal.file_labels(edit self, keep: fn(Bottle)) {
-  for label in @sold_labels { keep(label) }
-  @sold_labels = []
-}
+pub fn Journal.take_labels(edit self) -> List<Bottle> { replace(edit @sold_labels, []) }

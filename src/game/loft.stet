@@ -2,7 +2,7 @@
 part rules, proofs/checking_in
 
 import server/store
-import ./blend { Drops, drops_per_liter }
+import ./blend { Drops, Harvest, drops_per_liter }
 import ./bottle { Bottle, BottleNumber }
 import ./calendar { Calendar, Season }
 import ./cellar { BarrelIndex, BottleCount, Cellar }
@@ -23,11 +23,13 @@ pub type Loft {
   filled_orders: List<Season> = [],  // Only the recent ones, which would otherwise be open.
 }
   claim every method { follows(old self, self) }
+  claim every method except [take_labels] { hands_over(old self, self, []) }
 
   // A move takes no time, so what it presses or bottles has the date of the season that it's made
   // in.
   claim every method { @season == old @season }
-  claim every method except [sell_at_market, fill_order] { @coins <= old @coins }
+  claim every method except [fill_bottles] { @cellar.bottles_made == old @cellar.bottles_made }
+  claim every method except [sell_at_market, fill_order] { sells_nothing(old self, self) }
 
 pub Loft is store.Row
 pub Loft is Equal
@@ -46,9 +48,15 @@ const inherited_pressings: List<(Season, BarrelIndex, Size)> = [
 
 // The loft that a new player takes over, which has something to bottle on their first visit.
 pub fn Loft.inherited(dates: Calendar) -> Loft {
+  claim result.is_fair_start()
+  claim result.season == calendar.arrival and identical(result.calendar, dates)
+
   var loft = Loft { calendar: dates, season: 0, cellar: Cellar(), journal: Journal() }
   for made_of in inherited_barrels { loft.cellar.add_barrel(made_of) }
   for (season, into, liters) in inherited_pressings {
+    invariant loft.is_fair_start() and loft.standing_orders.is_empty()
+    invariant loft.season <= calendar.arrival and identical(loft.calendar, dates)
+
     loft = loft.in_season(season)
     loft.fill(into, liters * drops_per_liter) catch _ { panic("her pressings fit") }
   }
@@ -130,7 +138,12 @@ fn Loft.mature(edit self) {
 pub fn Loft.file_records(edit self, keep: fn(Size, Record)) { @journal.file(keep) }
 
 // The same for the labels of the bottles that have been sold.
-pub fn Loft.file_labels(edit self, keep: fn(Bottle)) { @journal.file_labels(keep) }
+pub fn Loft.take_labels(edit self) -> List<Bottle> {
+  claim identical(result, old @journal.sold_labels) and @journal.sold_labels.is_empty()
+  claim hands_over(old self, self, result)
+
+  @journal.take_labels()
+}
 
 // Presses this season's fruit into a barrel. With no amount, it presses as much as it can.
 pub fn Loft.fill(edit self, into: BarrelIndex, wanted: Drops?) {

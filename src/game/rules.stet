@@ -1,18 +1,31 @@
 // What may become of a loft, whatever its player does and however long they stay away.
 part of loft
 
+// Every drop is accounted for, and there are no bottles yet.
+pub spec fn Loft.is_fair_start(self) -> Bool {
+  @cellar.bottles_made == 0 and @journal.sold_labels.is_empty() and every harvest: Harvest {
+    @cellar.unaccounted(harvest) == 0 and @cellar.sold.drops_of(harvest) == 0
+  }
+}
+
 pub spec fn follows(before: Loft, after: Loft) -> Bool {
-  is_truly_dated(before, after)
+  cellar.keeps_every_drop(before.cellar, after.cellar)
+    and is_truly_dated(before, after)
     and cellar.keeps_its_bottles(before.cellar, after.cellar)
     and reopens_no_order(before, after)
 }
 
-// While the player makes no move, nothing is pressed or paid for, and bottles are filled only as
-// seasons turn.
+// While the player makes no move, nothing is pressed or sold, and bottles are filled only by
+// standing orders as seasons turn.
 pub spec fn follows_untouched(before: Loft, after: Loft) -> Bool {
   follows(before, after)
     and identical(after.cellar.pressed, before.cellar.pressed)
+    and sells_nothing(before, after)
     and after.coins == before.coins
+    and hands_over(before, after, [])
+    and identical(after.standing_orders, before.standing_orders)
+    and (after.cellar.bottles_made == before.cellar.bottles_made
+      or not before.standing_orders.is_empty())
     and cellar.is_bottled_in(before.cellar, after.cellar, before.season + 1, after.season)
 }
 
@@ -32,8 +45,32 @@ spec fn reopens_no_order(before: Loft, after: Loft) -> Bool {
   }
 }
 
-// Just these bottles have left the rack, and the player has been paid what they were told.
+spec fn sells_nothing(before: Loft, after: Loft) -> Bool {
+  after.coins <= before.coins
+    and identical(after.cellar.sold, before.cellar.sold)
+    and after.journal.sold_labels.size <= before.journal.sold_labels.size
+}
+
+// Just these bottles have left the rack, their labels are kept as they were, and the player has
+// been paid what they were told.
 spec fn is_sale(before: Loft, after: Loft, numbers: [BottleNumber], earned: Int) -> Bool {
   identical(after.cellar.rack, before.cellar.rack.filter(racked => not numbers.has(racked.number)))
+    and identical(
+      after.journal.sold_labels,
+      before.journal.sold_labels + before.cellar.rack.filter(racked => numbers.has(racked.number)),
+    )
     and after.coins == before.coins + earned
+}
+
+// The drops that are booked as sold, less those on the labels that the loft still holds.
+pub spec fn Loft.handed_over(self, harvest: Harvest) -> Int {
+  @cellar.sold.drops_of(harvest) - @journal.sold_labels.sum(label => label.drops_of(harvest))
+}
+
+// All that's newly booked as sold is on these labels, or on those that the loft still holds.
+pub spec fn hands_over(before: Loft, after: Loft, labels: [Bottle]) -> Bool {
+  every harvest: Harvest {
+    after.handed_over(harvest)
+      == before.handed_over(harvest) + labels.sum(label => label.drops_of(harvest))
+  }
 }

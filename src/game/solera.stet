@@ -115,9 +115,11 @@ spec fn is_only_partly_drawn(before: Cellar, after: Cellar) -> Bool {
 pub fn StandingOrder.run(self, edit stock: Cellar, edit records: Journal, season: Season) {
   claim is_only_partly_drawn(old stock, stock)
 
-  claim cellar.keeps_its_bottles(old stock, stock)
+  // A run can't press or sell, and keeps to the cellar's rules.
+  claim cellar.keeps_every_drop(old stock, stock) and cellar.keeps_its_bottles(old stock, stock)
   claim cellar.is_bottled_in(old stock, stock, season, season)
-  claim identical(stock.pressed, old stock.pressed)
+  claim identical(stock.pressed, old stock.pressed) and identical(stock.sold, old stock.sold)
+  claim identical(records.sold_labels, old records.sold_labels)
 
   // It bottles only from the oldest of its barrels, and never tops one up from an older one. Both
   // go by their ages at the start of the run.
