@@ -3,10 +3,11 @@ import error
 import server/http
 import server/private_rows { Private, Reader }
 import server/saved_state { Tx }
+import server/store
 import ./game/bottle { Bottle }
 import ./game/journal { Record }
 import ./game/loft { Loft }
-import ./state { State }
+import ./state { History, State }
 
 // Who is asking. The field is private, so that handlers can't read a row themselves.
 pub check Player { reader: Reader }
@@ -33,7 +34,25 @@ pub fn Player.saved_loft(self, state: State) -> Loft {
 // The player's loft, with every season up to `now` played out.
 pub fn Player.loft(self, state: State, now: Moment) -> Loft { @saved_loft(state).at(now) }
 
+// Each row is as it was, or else is new and belongs to this player.
+spec fn has_only_new_rows<T: store.Row + Copy + Owned>(
+  before: History<T>,
+  after: History<T>,
+  player: Str,
+) -> Bool {
+  every key: (Text, Int) {
+    identical(after.row(key), before.row(key))
+      or (before.row(key) is none
+        and key.0 == player
+        and after.row(key) is some(added)
+        and added.owner == player)
+  }
+}
+
 pub fn Player.save(self, edit state: State, take loft: Loft) {
+  claim has_only_new_rows(old state.records, state.records, @reader.owner)
+  claim has_only_new_rows(old state.sold_bottles, state.sold_bottles, @reader.owner)
+
   owner = @reader.owner
   loft.file_records(
     (number, record) => state.records.insert((owner, number), Private(owner, record))

@@ -40,15 +40,19 @@ pub State is saved_state.Stored {
 
     own_loft = lofts.all_changes(before.lofts, (player, _, _) => player == tx.user_id)
       and lofts.all_new_values(before.lofts, row => row.owner, id => id == tx.user_id)
-    tx.guard_rule("a player can change only their own loft", own_loft)
+    kept_own_loft = tx.keeps_rule("a player can change only their own loft", own_loft)
+    proved require kept_own_loft
 
     own_history = is_changed_by_owner(before.records, records, tx)
       and is_changed_by_owner(before.sold_bottles, sold_bottles, tx)
-    tx.guard_rule("a player can change only their own history", own_history)
+    kept_own_history = tx.keeps_rule("a player can change only their own history", own_history)
+    proved require kept_own_history
 
-    history_is_kept = records.all_old_rows(before.records, row => not lofts.has(row.owner))
-      and sold_bottles.all_old_rows(before.sold_bottles, row => not lofts.has(row.owner))
-    tx.guard_rule("history stays as it's written, until its player leaves", history_is_kept)
+    history_stays = is_only_added_to(before.records, records, lofts)
+      and is_only_added_to(before.sold_bottles, sold_bottles, lofts)
+    kept_history_stays =
+      tx.keeps_rule("history stays as it's written, until its player leaves", history_stays)
+    proved require kept_history_stays
   }
 }
 
@@ -59,4 +63,13 @@ fn is_changed_by_owner<T: store.Row + Copy + Owned + Equal>(
 ) -> Bool {
   after.all_changes(before, ((player, _), _, _) => player == tx.user_id)
     and after.all_new_values(before, row => row.owner, id => id == tx.user_id)
+}
+
+// No row is edited or removed while its player has a loft.
+fn is_only_added_to<T: store.Row + Copy + Owned + Equal>(
+  before: History<T>,
+  after: History<T>,
+  lofts: store.Table<Text, Private<Loft>>,
+) -> Bool {
+  after.all_changes(before, ((player, _), old_row, _) => old_row is none or not lofts.has(player))
 }
