@@ -4,10 +4,12 @@ import server/http
 import server/private_rows { Private, Reader }
 import server/saved_state { Tx }
 import server/store
+import ./game/blend { Harvest }
 import ./game/bottle { Bottle }
+import ./game/calendar { Calendar }
 import ./game/journal { Record }
-import ./game/loft { Loft }
-import ./state { History, State }
+import ./game/loft { Loft, is_same_game }
+import ./state { History, State, newly_labeled }
 
 // Who is asking. The field is private, so that handlers can't read a row themselves.
 pub check Player { reader: Reader }
@@ -52,16 +54,35 @@ spec fn has_only_new_rows<T: store.Row + Copy + Owned>(
 pub fn Player.save(self, edit state: State, take loft: Loft) {
   claim has_only_new_rows(old state.records, state.records, @reader.owner)
   claim has_only_new_rows(old state.sold_bottles, state.sold_bottles, @reader.owner)
+  claim state.loft_of(@reader.owner) is some(saved)
+    and is_same_game(loft, saved)
+    and saved.journal.sold_labels.is_empty()
+  claim every harvest: Harvest {
+    newly_labeled(old state.sold_bottles, state.sold_bottles, harvest)
+      == loft.journal.sold_labels.sum(label => label.drops_of(harvest))
+  }
 
   owner = @reader.owner
   loft.file_records(
     (number, record) => state.records.insert((owner, number), Private(owner, record))
   )
-  for sold in loft.take_labels() {
+
+  labels = loft.take_labels()
+  for at, sold in labels {
+    invariant every harvest: Harvest {
+      newly_labeled(old state.sold_bottles, state.sold_bottles, harvest)
+        == labels[..at].sum(label => label.drops_of(harvest))
+    }
+
     state.sold_bottles.insert((owner, sold.number), Private(owner, sold))
   }
 
   state.lofts.put(owner, Private(owner, loft))
+}
+
+pub fn Player.start_game(self, edit state: State, dates: Calendar) {
+  if state.lofts.has(@reader.owner) { panic("a new player has no loft yet") }
+  @save(edit state, Loft.inherited(dates))
 }
 
 pub fn Player.filed_record(self, state: State, number: Size) -> Record {

@@ -1,7 +1,10 @@
 // The stored data, and the rules that every change to it has to pass.
+part saved_lofts
+
 import server/private_rows { Private }
 import server/saved_state { Tx }
 import server/store
+import ./game/blend { Harvest }
 import ./game/bottle { Bottle }
 import ./game/journal { Record }
 import ./game/loft { Loft }
@@ -53,6 +56,12 @@ pub State is saved_state.Stored {
     kept_history_stays =
       tx.keeps_rule("history stays as it's written, until its player leaves", history_stays)
     proved require kept_history_stays
+
+    // These are about every harvest, so they're proved and never run. Only tests skip them.
+    if not tx.skips_proof {
+      proved require is_fairly_played(before, after, tx.user_id, tx.now)
+      proved require has_labels_for_sales(before, after, tx.user_id)
+    }
   }
 }
 

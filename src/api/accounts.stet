@@ -8,7 +8,6 @@ import server/saved_state
 import server/verbs { Verbs }
 import /src/access
 import /src/game/calendar { Calendar, SeasonSeconds }
-import /src/game/loft { Loft }
 import /src/state { database, State }
 
 // How long a season lasts for those who join from now on.
@@ -39,7 +38,7 @@ fn join(_: Anyone<NoLimit>, request: Request) -> Response {
     database,
     (saved_state.Draft { state, tx }, member) => {
       dates = Calendar(tx.now, settings.Given<Pace>.get().season_seconds)
-      access.writer_for(tx).save(edit state, Loft.inherited(dates))
+      access.writer_for(tx).start_game(edit state, dates)
       http.json(201, json.object().put("name", member.name).finish())
     },
   )

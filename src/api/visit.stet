@@ -36,16 +36,21 @@ pub fn play(
 // hold up other players, and pass the time limit on a change, so that this one could never move
 // again. A stage is just a check-in, so it makes no difference to the game.
 fn catch_up(caller: SignedIn<Text>, request: Request) {
-  now = Clock.now()
-  while database.read(
-    request,
-    state => access.viewer_for(caller).saved_loft(state).stage_toward(now),
-  ) is some(stage) {
+  while is_far_behind(caller, request) {
     database.change(caller, (state, tx) => {
       player = access.writer_for(tx)
-      player.save(edit state, player.loft(state, stage))
+      loft = player.saved_loft(state)
+      if loft.stage_toward(tx.now) is some(stage) { player.save(edit state, loft.at(stage)) }
     })
   }
+}
+
+fn is_far_behind(caller: SignedIn<Text>, request: Request) -> Bool {
+  now = Clock.now()
+  database.read(
+    request,
+    state => access.viewer_for(caller).saved_loft(state).stage_toward(now) is not none,
+  )
 }
 
 fn http_error(reason: Refusal) -> error.Error {

@@ -74,3 +74,8 @@ pub spec fn hands_over(before: Loft, after: Loft, labels: [Bottle]) -> Bool {
       == before.handed_over(harvest) + labels.sum(label => label.drops_of(harvest))
   }
 }
+
+// Whether two lofts differ in nothing but their journals.
+pub spec fn is_same_game(first: Loft, second: Loft) -> Bool {
+  identical(second, Loft { ..first, journal: second.journal })
+}

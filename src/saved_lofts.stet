@@ -1,0 +1,40 @@
+// What's proved of the loft that any route or job saves. A change can touch only its own player's
+// rows, so these rules need to cover no others.
+part of state
+
+pub spec fn contents_of<T: Copy>(row: Private<T>) -> T? {
+  row.read(private_rows.read_as(row.owner))
+}
+
+pub spec fn State.loft_of(self, player: Str) -> Loft? { contents_of(try @lofts.row(player)) }
+
+// A game starts with every drop accounted for, and goes on by the rules in game/rules.stet. It's
+// never ahead of the clock, and its fruit is pressed in no earlier season than the clock shows.
+spec fn is_fairly_played(before: State, after: State, player: Str, now: Moment) -> Bool {
+  saved = after.loft_of(player) else return true
+  today = saved.calendar.season_at(now)
+  earlier = before.loft_of(player) else return saved.is_fair_start() and saved.season == today
+  loft.follows(earlier, saved)
+    and saved.season <= max(earlier.season, today)
+    and (saved.season >= today or identical(saved.cellar.pressed, earlier.cellar.pressed))
+}
+
+// How many more drops of a harvest the stored labels add up to.
+pub spec fn newly_labeled(
+  before: History<Bottle>,
+  after: History<Bottle>,
+  harvest: Harvest,
+) -> Int? {
+  after.sum_change(before, row => contents_of(row)?.drops_of(harvest) else 0)
+}
+
+// For each harvest, the stored labels grow by just what's booked as sold. The loft holds none back.
+spec fn has_labels_for_sales(before: State, after: State, player: Str) -> Bool {
+  saved = after.loft_of(player) else return true
+  earlier = before.loft_of(player)
+  saved.journal.sold_labels.size <= (earlier?.journal.sold_labels.size else 0)
+    and every harvest: Harvest {
+      newly_labeled(before.sold_bottles, after.sold_bottles, harvest)
+        == saved.handed_over(harvest) - (earlier?.handed_over(harvest) else 0)
+    }
+}
