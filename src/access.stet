@@ -9,7 +9,7 @@ import ./game/bottle { Bottle }
 import ./game/calendar { Calendar }
 import ./game/journal { Record }
 import ./game/loft { Loft, is_same_game }
-import ./state { History, State, newly_labeled }
+import ./state { History, State, has_new_labels_from, newly_labeled }
 
 // Who is asking. The field is private, so that handlers can't read a row themselves.
 pub check Player { reader: Reader }
@@ -54,6 +54,7 @@ spec fn has_only_new_rows<T: store.Row + Copy + Owned>(
 pub fn Player.save(self, edit state: State, take loft: Loft) {
   claim has_only_new_rows(old state.records, state.records, @reader.owner)
   claim has_only_new_rows(old state.sold_bottles, state.sold_bottles, @reader.owner)
+  claim has_new_labels_from(loft, old state.sold_bottles, state.sold_bottles)
   claim state.loft_of(@reader.owner) is some(saved)
     and is_same_game(loft, saved)
     and saved.journal.sold_labels.is_empty()

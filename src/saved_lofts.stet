@@ -38,3 +38,21 @@ spec fn has_labels_for_sales(before: State, after: State, player: Str) -> Bool {
         == saved.handed_over(harvest) - (earlier?.handed_over(harvest) else 0)
     }
 }
+
+// A sold bottle's label is stored under its number, just as it read on the rack.
+spec fn stores_labels_unchanged(before: State, after: State, player: Str) -> Bool {
+  earlier = before.loft_of(player) else return true
+  has_new_labels_from(earlier, before.sold_bottles, after.sold_bottles)
+}
+
+pub spec fn has_new_labels_from(
+  source: Loft,
+  before: History<Bottle>,
+  after: History<Bottle>,
+) -> Bool {
+  every key: (Text, Int) {
+    if before.row(key) is none and after.row(key) is some(added) {
+      contents_of(added) is some(label) and label.number == key.1 and source.agrees_with(label)
+    }
+  }
+}

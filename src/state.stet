@@ -57,10 +57,11 @@ pub State is saved_state.Stored {
       tx.keeps_rule("history stays as it's written, until its player leaves", history_stays)
     proved require kept_history_stays
 
-    // These are about every harvest, so they're proved and never run. Only tests skip them.
+    // These would be slow to test on every save, so they're only proved. Only tests skip them.
     if not tx.skips_proof {
       proved require is_fairly_played(before, after, tx.user_id, tx.now)
       proved require has_labels_for_sales(before, after, tx.user_id)
+      proved require stores_labels_unchanged(before, after, tx.user_id)
     }
   }
 }

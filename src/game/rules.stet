@@ -13,6 +13,7 @@ pub spec fn follows(before: Loft, after: Loft) -> Bool {
     and is_truly_dated(before, after)
     and cellar.keeps_its_bottles(before.cellar, after.cellar)
     and reopens_no_order(before, after)
+    and every label in after.journal.sold_labels { before.agrees_with(label) }
 }
 
 // While the player makes no move, nothing is pressed or sold, and bottles are filled only by
@@ -36,6 +37,14 @@ spec fn is_truly_dated(before: Loft, after: Loft) -> Bool {
     and after.season >= before.season
     and cellar.is_pressed_in(before.cellar, after.cellar, after.season)
     and cellar.is_bottled_in(before.cellar, after.cellar, before.season, after.season)
+}
+
+// Whether a label is exactly as this loft has it, or else is for a bottle that it hasn't yet
+// filled.
+pub spec fn Loft.agrees_with(self, label: Bottle) -> Bool {
+  label.number > @cellar.bottles_made
+    or any racked in @cellar.rack { identical(racked, label) }
+    or any held in @journal.sold_labels { identical(held, label) }
 }
 
 // An order that has been filled, or has lapsed, is closed for good.
