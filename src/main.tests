@@ -5,7 +5,7 @@ import server/access_test { Customer }
 import server/request_search
 import server/scenarios {
   Reply, TestClient, anonymous, as_user, becomes_true, count_files_containing, day, kill,
-  move_clock, start, stored_rows, wait,
+  move_clock, power_loss, start, stored_rows, wait,
 }
 import server/two_worlds
 
@@ -173,12 +173,10 @@ test "a player who checks in all the time ends up like one who stays away" with 
       _ = player.post("/standing-orders", `{"barrels":[1,2,3],"bottles":3,"every_seasons":2}`)
     }
 
-    // Ann makes a move and takes it back, so that her loft is saved at every visit.
     for _ in 0..25 {
       move_clock(25m)
       expect ann.get("/loft").status() == 200
-      idle = ann.post("/standing-orders", `{"barrels":[4],"bottles":1,"every_seasons":1}`)
-      expect ann.delete("/standing-orders/{idle.int_at("number")}").status() == 204
+      save_loft(ann)
     }
 
     kill()
@@ -190,6 +188,108 @@ test "a player who checks in all the time ends up like one who stays away" with 
       expect ann.get(path).body == bo.get(path).body
     }
   })
+}
+
+type Few = Int where 1 <= it <= 6
+type InheritedBarrel = Int where 1 <= it <= 4
+
+// Barrel 4 is kept out of these, so that it's free for `save_loft`.
+table Row   | barrels: List<Int> {
+  mixed_up  | [3, 1, 2]
+  older_two | [1, 2]
+  youngest  | [3]
+}
+
+type Move =
+  | leave_order(Row, bottles: Few, interval: Few)
+  | fill(InheritedBarrel, Few?)
+  | fill_bottles(InheritedBarrel, Few)
+  | serve_customers
+  | sell_newest
+  | cancel_order
+
+// The player is gone for some multiple of 20 minutes, and then may check in.
+data Absence { length: u8, loses_power: Bool }
+type Absences = List<Absence> where 1 <= it.size <= 3
+data Turn { move: Move, absences: Absences }
+type Game = List<Turn> where 2 <= it.size <= 8
+
+// Returns the replies, leaving out the number of a standing order, since `save_loft` uses those up.
+fn make_move(player: TestClient, move: Move) -> List<Text> {
+  match move {
+    :leave_order(row, count, interval) => {
+      order = json.object().put("barrels", row.barrels).put("bottles", count)
+      ["{player.post("/standing-orders", order.put("every_seasons", interval).finish()).status()}"]
+    }
+    :fill(number, liters) => [
+      player.post("/barrels/{number}/fill", json.object().put("liters", liters).finish()).body,
+    ]
+    :fill_bottles(number, count) => [
+      player.post("/barrels/{number}/bottle", json.object().put("bottles", count).finish()).body,
+    ]
+    :serve_customers => {
+      board = player.get("/shop")
+      List.filled_by(board.int_at("orders.size"), at => {
+        offer = `{"bottles":` + board.json_at("orders.{at}.suitable_bottles") + "}"
+        player.post("/shop/{board.int_at("orders.{at}.number")}/fill", offer).body
+      })
+    }
+    :sell_newest => {
+      rack = player.get("/bottles?limit=1")
+      if rack.int_at("bottles.size") == 0 { return [] }
+      [player.post("/market", `{"bottles":[` + rack.json_at("bottles.0.number") + "]}").body]
+    }
+    :cancel_order => {
+      shown = player.get("/loft")
+      if shown.int_at("standing_orders.size") == 0 { return [] }
+      ["{player.delete("/standing-orders/{shown.int_at("standing_orders.0.number")}").status()}"]
+    }
+  }
+}
+
+// Makes a move and takes it back.
+fn save_loft(player: TestClient) {
+  idle = player.post("/standing-orders", `{"barrels":[4],"bottles":1,"every_seasons":1}`)
+  expect player.delete("/standing-orders/{idle.int_at("number")}").status() == 204
+}
+
+// Plays a game on a new server, and returns what the player was told.
+fn play_game(opening: Move, game: Game, checks_in: Bool) -> List<Text> {
+  var told = List<Text>()
+  with_server(() => {
+    ann = sign_up("ann")
+    move_clock(10m)  // This keeps each move well clear of the turn of a season.
+    told.append(make_move(ann, opening))
+    for turn in game {
+      told.append(make_move(ann, turn.move))
+      for absence in turn.absences {
+        move_clock(20m * Int(absence.length))
+        if not checks_in { continue }
+        save_loft(ann)
+        if absence.loses_power {
+          power_loss()
+          start([])
+        }
+      }
+    }
+
+    shown = ann.get("/loft")
+    for field in ["date", "coins", "barrels"] { told.push(shown.json_at(field)) }
+    for path in ["/bottles?limit=200", "/bottles/1", "/harvests", "/records?limit=200", "/shop"] {
+      told.push(ann.get(path).body)
+    }
+  })
+
+  told
+}
+
+test "in any game, checking in between moves changes nothing, even across power cuts" (
+  count: Few,
+  interval: Few,
+  game: Game,
+) with scenarios {
+  opening = Move.leave_order(:mixed_up, count, interval)
+  expect play_game(opening, game, checks_in: true) == play_game(opening, game, checks_in: false)
 }
 
 test "a bottle is sold once, and can still be traced" with scenarios {
