@@ -422,11 +422,8 @@ test "whatever fails, an acknowledged bottle is kept and a retry doesn't draw tw
   })
 }
 
-// The next three tests find each route by themselves. If one of them can't make a request work,
-// send that route one here.
-fn set_up_customer(name: Str) -> Customer {
-  (owner, spare) = (sign_up(name), log_in(name))
-
+// Bottles 19 to 28 suit shop orders 7, 21 and 23.
+fn stock_rack(owner: TestClient, name: Str) {
   // Every loft starts the same and numbers its own barrels and bottles. So each customer bottles in
   // a different order, or their own bottles couldn't be told from a leak.
   for turn in 0..3 {
@@ -436,6 +433,13 @@ fn set_up_customer(name: Str) -> Customer {
 
   expect owner.post("/standing-orders", yearly_order).status() == 201
   _ = owner.post("/barrels/1/bottle", `{"bottles":10}`)
+}
+
+// The next three tests find each route by themselves. If one of them can't make a request work,
+// send that route one here.
+fn set_up_customer(name: Str) -> Customer {
+  (owner, spare) = (sign_up(name), log_in(name))
+  stock_rack(owner, name)
   expect owner.post("/shop/7/fill", `{"bottles":[19,20,21,22,23]}`).status() == 200
   expect owner.post("/shop/23/fill", `{"bottles":[24,25,26,27]}`).status() == 200
   expect owner.post("/market", `{"bottles":[28]}`).status() == 200
@@ -449,10 +453,23 @@ test "each route keeps customers apart" with scenarios {
   access_test.run(with_server, set_up_customer)
 }
 
+// An order pays once and each barrel costs more, so the set-up's requests can't work for the same
+// player again. This adds one who has the bottles and the coins, for the search to replay them as.
+fn set_up_with_neighbor(name: Str) -> Customer {
+  var customer = set_up_customer(name)
+  neighbor = sign_up("{name}-neighbor")
+  stock_rack(neighbor, name)
+  expect neighbor.post("/barrels/3/bottle", `{"bottles":100}`).status() == 201
+  offer = json.object().put("bottles", List.filled_by(100, at => at + 29)).finish()
+  expect neighbor.post("/market", offer).int_at("coins") == 200
+  customer.people.push(neighbor)
+  customer
+}
+
 // This sends thousands of generated requests, and fails if one breaks a rule in state.stet, causes
 // a panic or gets a 500.
 test "no sequence of requests breaks a rule" (seed: request_search.Seed) with scenarios {
-  request_search.run(with_server, seed, set_up_customer)
+  request_search.run(with_server, seed, set_up_with_neighbor)
 }
 
 // The set-up has to make a move. If Ann's is the server's only one, the two worlds use up simulated
