@@ -89,6 +89,14 @@ const seasons_per_stage = 64
 
 // A time partway to `now`, if getting there in one go could take long.
 pub fn Loft.stage_toward(self, now: Moment) -> Moment? {
+  // Each stage gets 64 seasons nearer, and no more than that are left to play out after the last.
+  claim if @season >= calendar.arrival {
+    match result {
+      some(partway) => partway < now and @calendar.season_at(partway) == @season + 64
+      none => @cellar.is_dry() or @calendar.season_at(now) <= @season + 64
+    }
+  }
+
   stage = @calendar.end_of(@season + seasons_per_stage - 1)
   if stage < now and not @cellar.is_dry() { stage } else { none }
 }

@@ -1,0 +1,123 @@
+// Checks that the player with the heaviest loft can come back to the built server. Its twelve
+// barrels were topped up every hour for a year, and then left for another. No server can be played
+// for that long, so this plays the game itself, and writes the loft into the server's data.
+import exec
+import json { Json }
+import settings
+import web
+import server/rules
+import server/saved_state
+import server/saved_state_disk
+import /src/access
+import /src/game/calendar { Calendar }
+import /src/game/loft { Loft }
+import /src/state { database }
+
+const year = 365 * 24h
+
+fn wait_a_season(edit game: Loft) { game = game.at(game.calendar.end_of(game.season)) }
+
+// Sells year-old vinegar at the market until that has paid for every barrel.
+fn earn_twelve_barrels(edit game: Loft) {
+  while game.barrel_price() is some(price) {
+    index = game.season % 4
+    count = game.cellar.barrels[index].volume() / 5000
+    if count > 0 {
+      game.fill_bottles(index, count)
+      _ = game.sell_at_market(game.cellar.rack.map(racked => racked.number))
+    }
+
+    game.fill(index, none)
+    if game.coins >= price { _ = game.buy_barrel(:oak) }  // Oak keeps each harvest the longest.
+    wait_a_season(edit game)
+  }
+}
+
+fn heaviest_loft(now: Moment) -> Loft {
+  // Earning the barrels takes about 240 seasons.
+  var game = Loft.inherited(Calendar(now - year * 2 - 240h, 3600))
+  earn_twelve_barrels(edit game)
+  for _ in 0..365 * 24 {
+    wait_a_season(edit game)
+    for index in 0..12 {
+      game.fill(index, none) catch :crop_used_up { break }
+    }
+  }
+
+  for index in [0, 3] { game.fill_bottles(index, 100) }
+  if game.cellar.barrels.sum(cask => cask.vinegar.blend.parts.size) < 30_000 {
+    panic("the barrels should hold thousands of harvests each")
+  }
+
+  game
+}
+
+fn store_loft(player: Str, game: Loft) {
+  opened = saved_state_disk.open(database)
+  operator = opened.operator()
+  with saved_state.Store = take opened {
+    database.change(rules.no_caller(), (state, tx) => {
+      tx.act_for(operator, player)
+      tx.skip_proof()  // This is sample data, in place of the loft that the player began with.
+      access.writer_for(tx).save(edit state, game)
+    })
+
+    database.close()
+  }
+}
+
+fn start() -> exec.Child {
+  program = settings.program("PROGRAM") else panic("PROGRAM isn't set")
+  options = exec.Start { output: :pipe, error: :inherit, overrides: exec.any_environment() }
+  :started(server) = exec.start(program, options) else panic("the server didn't start")
+  if Exec.stream(server, :output)?.next() is none { panic("the server didn't start") }
+  server
+}
+
+data Login is Json { name: Text, password: Text = "a long password" }
+data Session is Json { id: Text, token: Text }
+data Rack is Json { bottles: List<json.RawJson> }
+data Offer is Json { bottles: List<Int> }
+data Shown is Json { bottles_on_rack: Int, barrels: List<json.RawJson> }
+
+fn join(api: web.Client, name: Str) -> Session {
+  _ = api.post_json<json.RawJson>("/join", json.encode(Login { name }))
+  api.post_json<Session>("/login", json.encode(Login { name }))
+}
+
+// Each call fails the script if the server refuses it, as it would for taking too long.
+fn come_back(api: web.Client, left: Loft) {
+  shown = api.get_json<Shown>("/loft")
+  if shown.barrels.size != 12 or shown.bottles_on_rack != 200 { panic("that's not the loft") }
+  page = api.request("/bottles?limit=200", web.Request { max_body: 100_000_000 })
+  rack = json.decode<Rack>(page.body).bottles
+
+  offer = Offer { bottles: left.cellar.rack.map(racked => Int(racked.number)) }
+  _ = api.post_json<json.RawJson>("/market", json.encode(offer))
+  if api.get_json<Shown>("/loft").bottles_on_rack != 0 { panic("the sale wasn't saved") }
+  if api.get_json<json.RawJson>("/bottles/{left.cellar.bottles_made}") != rack[0] {
+    panic("a label has changed")
+  }
+
+  _ = api.post_json<json.RawJson>("/barrels/12/fill", `{}`)
+}
+
+fn main() {
+  url = settings.url("URL") else panic("URL isn't set")
+  var api = web.Client { site: web.site(url), timeout: 60s }, server = start()
+  players = [join(api, "ann"), join(api, "bo")]
+  _ = exec.stop(server, :term, 10s)
+
+  // Ann just left. Bo also left all twelve barrels in one standing order, which runs every season.
+  var lofts = List.filled(2, heaviest_loft(Clock.now()))
+  _ = lofts[1].leave_standing_order(List.filled_by(12, index => Size(index)), 1, 1)
+  for at, player in players { store_loft(player.id, lofts[at]) }
+
+  server = start()
+  for at, player in players {
+    api.auth = web.bearer_from_secret(copy player.token, url)
+    come_back(api, lofts[at])
+  }
+
+  _ = exec.stop(server, :term, 10s)
+}
