@@ -475,13 +475,17 @@ test "no sequence of requests breaks a rule" (seed: request_search.Seed) with sc
 // The set-up has to make a move. If Ann's is the server's only one, the two worlds use up simulated
 // random numbers differently, and a later login gets a different token in each.
 test "nobody else can tell what Ann does in her loft" with scenarios {
+  (path, body) = each(
+    ("/barrels/4/fill", `{"liters":3}`),
+    ("/barrels/2/bottle", `{"bottles":2}`),
+    ("/shop/21/fill", `{"bottles":[1,2]}`),
+    ("/market", `{"bottles":[3]}`),
+    ("/standing-orders", `{"barrels":[5],"bottles":1,"every_seasons":1}`),
+  )
+
   two_worlds.run(with_server, worlds => {
     (ann, bo) = (set_up_customer("ann").people[0], set_up_customer("bo").people[0])
-    _ = worlds.secretly(
-      owner: ann,
-      outsiders: [bo, anonymous()],
-      () => ann.post("/barrels/4/fill", `{"liters":3}`),
-    )
+    _ = worlds.secretly(owner: ann, outsiders: [bo, anonymous()], () => ann.post(path, body))
   })
 }
 
