@@ -6,7 +6,9 @@
 - **Does vinegar age in the bottle?** I took it not to. Age runs from the harvest to the bottling,
   or waiting would be enough to meet any minimum age.
 - **Which barrel is "the oldest", when each holds a mixture?** I took the one with the greatest
-  average age, by volume. The game ranks a standing order's barrels each time that it runs.
+  average age, by volume. The game ranks a standing order's barrels each time that it runs. Rule 5
+  goes by that ranking, though the run's own draws are rounded to whole drops, which can tip two
+  barrels of nearly equal age the other way.
 - **Does the preserver need powers in the game?** I took "runs this game" to mean that she runs the
   server. She sets the length of a season, and the game makes up the shop's orders.
 

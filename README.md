@@ -69,24 +69,53 @@ Send an `Idempotency-Key` header to make a move safe to retry.
 
 ## What's proved
 
-These hold for every call that returns. That the game never panics is only tested.
+These hold for every call that returns, given that the store and sign-in work as their authors say.
+That the game never panics is only tested.
 
-- Every drop pressed from each harvest is in a barrel, on the rack, booked as sold or evaporated.
-  That the sold bottles' stored labels add up to what's booked is only tested.
+**Of whatever any route or job saves** (src/state.stet, src/saved_lofts.stet):
+
+- A new loft has every drop of each harvest in a barrel or evaporated. After each change, every drop
+  is still in a barrel, on the rack, booked as sold or evaporated.
+- The stored labels grow by exactly what's booked as sold, harvest by harvest.
+- A bottle on the rack never changes, and never comes back once it has left. When it's sold, its
+  label is stored just as it read.
+- Fruit is booked to the season that the clock shows, or to the loft's own if the clock has been set
+  back. No bottle is dated later than that. The machine's clock is trusted.
+- A shop order that has been filled or has lapsed stays closed.
+- Players change only their own rows, and stored records and labels stay as they're written until
+  their player leaves. These two are also checked on every save.
+
+Each of those is about one change, so data that was saved by anything else isn't covered. The server
+can't skip these proofs. Only the script in slow/ does, to load its sample lofts.
+
+**Of the game's own functions** (src/game/). That the routes pass them what the player asked for,
+and show what they return, is only tested.
+
 - No bottle leaves the rack for an order if any part of it is under the minimum age, and a bottle
-  is only called too young if some part is. That harvests and bottles get the right dates is only
-  tested.
+  is only called too young if some part is. A bottle is dated the season that it's filled in.
+- An offer is taken exactly if the order is open, and it's the right number of different bottles
+  from the rack, each of the age, fruit and sharpness that's asked for. That pays at least the
+  listed price, takes just those bottles and closes just that order. Which fruit a harvest is, how
+  sharp a blend is, the prices and when an order lapses are only tested.
+- The market takes any bottles that are on the rack, and nothing but a sale earns coins.
 - Bringing a loft up to date partway through an absence leaves its barrels, bottles and records
-  exactly as they'd have been. That saving and loading it changes nothing is only tested.
-- A draw from a blend takes each harvest to within a drop of its share, and always some of the
-  youngest.
-- A bottle on the rack never changes, and never comes back once it's been sold.
-- A standing order never draws a barrel to under 10 liters.
-- Only an open order pays, and paying closes it. That it stays closed as seasons pass is only tested.
-- A stored loft, record or label can only be read for its owner, given that sign-in is right.
+  exactly as they'd have been. That saving and loading it changes nothing is only tested, in drawn
+  games with power cuts.
+- Each bottle, top-up and season's evaporation takes every harvest to within a drop of its share of
+  the barrel at that moment, and always some of the youngest. Every bottle of a batch is within two
+  drops of its share of the barrel as it was before the batch.
+- A standing order bottles only from the oldest of its barrels, and never tops one up from an older
+  one, going by their average ages at the start of the run. It never draws a barrel to under 10
+  liters, and fills all the bottles that were ordered as far as that and the rack allow. When it
+  runs, how it breaks a tie, and that it refills each barrel from the next are only tested, against
+  a plain model.
 
-**Checked on every save:** players change only their own rows, and stored records and labels are
-never rewritten.
+A stored loft, record or label can only be read for its owner. That no count or refusal gives away
+what another player has done is only tested.
 
-**Only tested:** the order in which a standing order takes its barrels, and when it runs;
-evaporation, flavor, sharpness and fruit shares; prices; the JSON; and crashes, retries and races.
+**Also only tested:** how much evaporates, flavor, what the records say, the JSON, and crashes,
+retries and races.
+
+`slow/heaviest_loft.sh` checks that a player can come back to twelve barrels that were topped up
+every hour for a year and then left. `stet test` doesn't run it, so run it after changing what a
+season does or how a loft is saved.
