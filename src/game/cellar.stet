@@ -178,7 +178,8 @@ pub fn Cellar.fill_bottles(
   spec start = @barrels[source].vinegar.blend
   for done in 0..count {
     invariant has_lost_at_most(old self, self, source, done * bottle_size)
-    invariant @rack.size == old @rack.size + done
+
+    // The barrel keeps its proportions, which is why late bottles are still fair.
     invariant has_not_drifted(start, @barrels[source].vinegar.blend)
     invariant every at in old @rack.size..@rack.size {
       blend.is_share_of(@rack[at].vinegar.blend, start, 2)

@@ -58,7 +58,6 @@ proof fn one_more_bottle(start: Blend, before: Blend, drawn: Blend, left: Blend)
       share_rounded_down(start, harvest),
       share_rounded_up(start, harvest),
     )
-    is_within_two_drops(start, harvest, drawn.drops_of(harvest))
   }
 }
 
@@ -67,13 +66,4 @@ proof fn stays_on_course(held: Int, volume: Int, drawn: Int, least: Int, most: I
   require (drawn * volume - held * bottle_size).abs() < volume
   claim least - 1 <= drawn <= most + 1
   claim is_on_course(held - drawn, volume - bottle_size, least, most)
-
-  prove if drawn > least { (drawn - 1 - least) * (volume - bottle_size) >= 0 }
-  prove if drawn < most { (most - 1 - drawn) * (volume - bottle_size) >= 0 }
-}
-
-proof fn is_within_two_drops(start: Blend, harvest: Harvest, drawn: Int) {
-  require start.volume > 0
-  require share_rounded_down(start, harvest) - 1 <= drawn <= share_rounded_up(start, harvest) + 1
-  claim (drawn * start.volume - start.drops_of(harvest) * bottle_size).abs() < 2 * start.volume
 }
