@@ -86,7 +86,7 @@ That the game never panics is only tested.
   their player leaves. These two are also checked on every save.
 
 Each of those is about one change, so data that was saved by anything else isn't covered. The server
-can't skip these proofs. Only the script in slow/ does, to load its sample lofts.
+may not call `skip_proof`. Only the script in slow/ does, to load sample lofts into its own store.
 
 **Of the game's own functions** (src/game/). That the routes pass them what the player asked for,
 and show what they return, is only tested.
