@@ -5,7 +5,7 @@ import server/access_test { Customer }
 import server/request_search
 import server/scenarios {
   Reply, TestClient, anonymous, as_user, becomes_true, count_files_containing, day, kill,
-  move_clock, power_loss, start, stored_rows, wait,
+  move_clock, power_loss, set_disk_fault, start, stored_rows, wait,
 }
 import server/two_worlds
 
@@ -502,5 +502,24 @@ test "leaving takes an old session's password, and erases the player's rows" wit
     expect ann.call("DELETE", "/me", `{"password":"ann password"}`).status() == 204
     wait(day * 2)
     expect count_files_containing(id) == 0
+  })
+}
+
+test "a bottle that's seen while a move is being saved keeps its label" with scenarios {
+  with_server(() => {
+    ann = sign_up("ann")
+    _ = ann.post("/standing-orders", `{"barrels":[1],"bottles":1,"every_seasons":1}`)
+    move_clock(1h - 2s)
+    set_disk_fault(:slow(5s))
+    (_, seen) = tasks.all(
+      () => ann.post("/barrels/3/bottle", `{"bottles":1}`),
+      () => {
+        wait(3s)
+        ann.get("/bottles/1")
+      },
+    )
+
+    expect seen.status() == 200
+    expect ann.get("/bottles/1").body == seen.body
   })
 }
