@@ -523,3 +523,48 @@ test "a bottle that's seen while a move is being saved keeps its label" with sce
     expect ann.get("/bottles/1").body == seen.body
   })
 }
+
+// Every page that the server has, with `number` in any path that needs one.
+fn pages(number: Int) -> List<Text> {
+  scenarios.served_routes()
+    .filter(((method, _)) => method == "GET")
+    .flat_map(((_, pattern)) => scenarios.fill_in_path(pattern, ["{number}"]))
+}
+
+test "no page shows a new season that a move from the last one then rewrites" with scenarios {
+  // After the longer absence, a stage has to be saved before the move is made.
+  (away, to_spare) = each((1h, 2s), (70h, 7s))
+  (method, path, body) = each(
+    ("POST", "/barrels", `{"wood":"juniper"}`),
+    ("POST", "/barrels/4/fill", `{}`),
+    ("POST", "/barrels/2/bottle", `{"bottles":1}`),
+    ("POST", "/market", `{"bottles":[101]}`),
+    ("POST", "/standing-orders", `{"barrels":[2],"bottles":1,"every_seasons":1}`),
+    ("DELETE", "/standing-orders/1", ""),
+  )
+
+  with_server(() => {
+    ann = sign_up("ann")
+    _ = ann.post("/barrels/3/bottle", `{"bottles":101}`)
+    _ = ann.post(
+      "/market",
+      json.object().put("bottles", List.filled_by(100, at => at + 1)).finish(),
+    )
+    _ = ann.post("/standing-orders", `{"barrels":[1],"bottles":1,"every_seasons":1}`)
+
+    // The move is made before the season turns, and isn't on the disk until after.
+    move_clock(away - to_spare)
+    paths = pages(ann.get("/bottles").int_at("bottles.0.number") + 1)
+    set_disk_fault(:slow(5s))
+    (moved, seen) = tasks.all(
+      () => ann.call(method, path, body),
+      () => {
+        wait(to_spare + 1s)
+        tasks.map(paths, page => ann.get(page).body)
+      },
+    )
+
+    expect moved.status() < 300
+    for at, page in paths { expect (page, seen[at]) == (page, ann.get(page).body) }
+  })
+}
