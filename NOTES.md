@@ -44,4 +44,5 @@
 - A customer tips 1% for each point of their favorite flavor. The market pays 2 coins for a bottle,
   or nothing if it averages under a year.
 - Records and labels are kept until the player deletes their account.
-- A player may have eight requests open at once, and the next gets 429.
+- A player may have eight requests open at once, and the next gets 429. Their looks and moves wait
+  for any move of theirs that's being saved, and get 429 `busy` after 20 seconds of that.

@@ -22,11 +22,16 @@ import ./api/overview
 import ./api/records
 import ./api/selling
 import ./api/standing_orders
+import ./api/visit
 import ./game/calendar
 import ./state { database }
 
 // A stored row can only be read for its owner. That takes this claim and those in access.stet.
 claim never uses private_rows.read_as except [access.viewer_for, access.writer_for]
+
+// No route gets at a loft without waiting for the move before it.
+claim never uses access.viewer_for except [visit.look_up, visit.play]
+claim never uses access.writer_for except [visit.play, accounts.join]
 
 fn add_routes(edit router: http.Router<Text>) {
   accounts.add_routes(edit router)

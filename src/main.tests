@@ -568,3 +568,21 @@ test "no page shows a new season that a move from the last one then rewrites" wi
     for at, page in paths { expect (page, seen[at]) == (page, ann.get(page).body) }
   })
 }
+
+test "a move that's stuck holds up only its own player, who's told so" with scenarios {
+  with_server(() => {
+    (ann, bo) = (sign_up("ann").with_timeout(1m), sign_up("bo"))
+    set_disk_fault(:slow(25s))
+    (stuck, later) = tasks.all(
+      () => bottle_one(ann, 1),
+      () => {
+        wait(1s)
+        tasks.all(() => ann.get("/loft"), () => bottle_one(ann, 2), () => bo.get("/loft"))
+      },
+    )
+
+    expect later.0.text_at("error") == "busy" and later.1.status() == 429
+    expect later.2.status() == 200
+    expect stuck.status() == 201 and ann.get("/loft").int_at("bottles_on_rack") == 1
+  })
+}

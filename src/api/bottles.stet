@@ -3,10 +3,8 @@ import error
 import json { Json }
 import server/http { Request, Response, SignedIn }
 import server/verbs { Verbs }
-import /src/access
 import /src/game/bottle { Bottle, BottleNumber }
 import /src/game/cellar { BottleCount }
-import /src/state { database }
 import ./barrels { BarrelNumber }
 import ./paging { Paging }
 import ./views { DateView, VinegarView }
@@ -54,9 +52,7 @@ fn list_rack(caller: SignedIn<Text>, request: Request, wanted: Paging) -> Labels
 
 // A label can still be read after its bottle has been sold.
 fn show_label(caller: SignedIn<Text>, request: Request, number: BottleNumber) -> LabelView {
-  now = Clock.now()
-  database.read(request, state => {
-    player = access.viewer_for(caller)
+  visit.look_up(caller, request, (player, state, now) => {
     if player.sold_bottle(state, number) is some(sold) { return label(sold) }
     error.found(player.loft(state, now).cellar.racked(number).map(label))
   })

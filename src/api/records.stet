@@ -2,14 +2,13 @@
 import json { Json }
 import server/http { Request, SignedIn }
 import server/verbs { Verbs }
-import /src/access
 import /src/game/blend { Drops }
 import /src/game/bottle { BottleNumber }
 import /src/game/journal { Record }
 import /src/game/orchard
-import /src/state { database }
 import ./paging { Paging }
 import ./views { DateView }
+import ./visit
 
 pub fn add_routes(edit router: http.Router<Text>) { router.read("GET /records", list_records) }
 
@@ -17,9 +16,7 @@ data RecordView is Json { number: Size, date: DateView, text: Text }
 data RecordsView is Json { records: List<RecordView>, next: Size? }
 
 fn list_records(caller: SignedIn<Text>, request: Request, wanted: Paging) -> RecordsView {
-  now = Clock.now()
-  database.read(request, state => {
-    player = access.viewer_for(caller)
+  visit.look_up(caller, request, (player, state, now) => {
     loft = player.loft(state, now)
     page = wanted.count_down_from(loft.journal.count())
     records = page.numbers.map(number => {

@@ -1,10 +1,12 @@
 // How a route gets at the caller's loft.
 import error
 import server/http { Request, Response, SignedIn }
-import /src/access
+import server/marks
+import server/slots
+import /src/access { Player }
 import /src/game/loft { Loft }
 import /src/game/refusal { Refusal }
-import /src/state { database }
+import /src/state { State, database }
 
 // Shows the loft as it stands now. Looking saves nothing.
 pub fn look<T: Copy + Owned>(
@@ -12,8 +14,17 @@ pub fn look<T: Copy + Owned>(
   request: Request,
   show: pure fn(Loft) -> T,
 ) -> T {
-  now = Clock.now()
-  database.read(request, state => show(access.viewer_for(caller).loft(state, now)))
+  look_up(caller, request, (player, state, now) => show(player.loft(state, now)))
+}
+
+// Like `look`, for a page that also needs the player's stored history.
+pub fn look_up<T: Copy + Owned>(
+  caller: SignedIn<Text>,
+  request: Request,
+  find: pure fn(Player, State, Moment) -> T fails error.Error allowing marks.Rows,
+) -> T {
+  now = in_turn(caller, () => Clock.now())
+  database.read(request, state => find(access.viewer_for(caller), state, now))
 }
 
 // Makes a move in the loft as it stands now, and saves it unless the game refuses it.
@@ -22,14 +33,23 @@ pub fn play(
   request: Request,
   make_move: pure fn(edit Loft) -> Response fails Refusal,
 ) -> Response {
-  catch_up(caller, request)
-  database.write(request, caller, (state, tx) => {
-    player = access.writer_for(tx)
-    var loft = player.loft(state, tx.now)
-    response = make_move(edit loft) catch reason { fail http_error(reason) }
-    player.save(edit state, loft)
-    response
+  in_turn(caller, () => {
+    catch_up(caller, request)
+    database.write(request, caller, (state, tx) => {
+      player = access.writer_for(tx)
+      var loft = player.loft(state, tx.now)
+      response = make_move(edit loft) catch reason { fail http_error(reason) }
+      player.save(edit state, loft)
+      response
+    })
   })
+}
+
+// A move holds its player's turn until it's saved, and a look reads the clock in a turn of its own.
+// So a look has every move that's dated before it, and the seasons that it plays out are final.
+fn in_turn<T>(caller: SignedIn<Text>, act: fn() -> T fails error.Error) -> T {
+  slots.run_when_free("loft {caller.id}", () => 1, 20s, act)
+    else fail error.new(429, "Your last move is still being saved.", code: "busy")
 }
 
 // Saves most of a long absence in stages, each a change of its own. Playing it out in one could
