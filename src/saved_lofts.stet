@@ -10,6 +10,7 @@ pub spec fn State.loft_of(self, player: Str) -> Loft? { contents_of(try @lofts.r
 
 // A game starts with every drop accounted for, and goes on by the rules in game/rules.stet. It's
 // never ahead of the clock, and its fruit is pressed in no earlier season than the clock shows.
+// Nothing evaporates unless a season has turned.
 spec fn is_fairly_played(before: State, after: State, player: Str, now: Moment) -> Bool {
   saved = after.loft_of(player) else return true
   today = saved.calendar.season_at(now)
@@ -17,6 +18,8 @@ spec fn is_fairly_played(before: State, after: State, player: Str, now: Moment) 
   loft.follows(earlier, saved)
     and saved.season <= max(earlier.season, today)
     and (saved.season >= today or identical(saved.cellar.pressed, earlier.cellar.pressed))
+    and (saved.season > earlier.season
+      or identical(saved.cellar.evaporated, earlier.cellar.evaporated))
 }
 
 // How many more drops of a harvest the stored labels add up to.

@@ -35,6 +35,7 @@ pub type Cellar {
   claim every method { keeps_its_bottles(old self, self) }
   claim every method except [sell] { identical(@sold, old @sold) }
   claim every method except [press] { identical(@pressed, old @pressed) }
+  claim every method except [mature] { identical(@evaporated, old @evaporated) }
   claim every method except [fill_bottles, fill_bottle] { @bottles_made == old @bottles_made }
 
 pub Cellar is store.Row

@@ -31,6 +31,12 @@ pub type Loft {
   claim every method except [fill_bottles] { @cellar.bottles_made == old @cellar.bottles_made }
   claim every method except [sell_at_market, fill_order] { sells_nothing(old self, self) }
 
+  // No move matures a barrel, and most can't touch one at all.
+  claim every method except [mature] { identical(@cellar.evaporated, old @cellar.evaporated) }
+  claim every method except [mature, fill, fill_bottles, buy_barrel] {
+    identical(@cellar.barrels, old @cellar.barrels)
+  }
+
 pub Loft is store.Row
 pub Loft is Equal
 
