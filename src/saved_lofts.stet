@@ -9,15 +9,15 @@ pub spec fn contents_of<T: Copy>(row: Private<T>) -> T? {
 pub spec fn State.loft_of(self, player: Str) -> Loft? { contents_of(try @lofts.row(player)) }
 
 // A game starts with every drop accounted for, and goes on by the rules in game/rules.stet. It's
-// never ahead of the clock, and its fruit is pressed in no earlier season than the clock shows.
-// Nothing evaporates unless a season has turned.
+// never ahead of the clock, and takes no move while it's behind. Nothing evaporates unless a season
+// has turned.
 spec fn is_fairly_played(before: State, after: State, player: Str, now: Moment) -> Bool {
   saved = after.loft_of(player) else return true
   today = saved.calendar.season_at(now)
   earlier = before.loft_of(player) else return saved.is_fair_start() and saved.season == today
   loft.follows(earlier, saved)
     and saved.season <= max(earlier.season, today)
-    and (saved.season >= today or identical(saved.cellar.pressed, earlier.cellar.pressed))
+    and (saved.season >= today or loft.shows_no_move(earlier, saved))
     and (saved.season > earlier.season
       or identical(saved.cellar.evaporated, earlier.cellar.evaporated))
 }

@@ -16,14 +16,16 @@ pub spec fn follows(before: Loft, after: Loft) -> Bool {
     and every label in after.journal.sold_labels { before.agrees_with(label) }
 }
 
+pub spec fn follows_untouched(before: Loft, after: Loft) -> Bool {
+  follows(before, after) and shows_no_move(before, after) and hands_over(before, after, [])
+}
+
 // While the player makes no move, nothing is pressed or sold, and bottles are filled only by
 // standing orders as seasons turn.
-pub spec fn follows_untouched(before: Loft, after: Loft) -> Bool {
-  follows(before, after)
-    and identical(after.cellar.pressed, before.cellar.pressed)
+pub spec fn shows_no_move(before: Loft, after: Loft) -> Bool {
+  identical(after.cellar.pressed, before.cellar.pressed)
     and sells_nothing(before, after)
     and after.coins == before.coins
-    and hands_over(before, after, [])
     and identical(after.standing_orders, before.standing_orders)
     and (after.cellar.bottles_made == before.cellar.bottles_made
       or not before.standing_orders.is_empty())
