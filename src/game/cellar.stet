@@ -103,6 +103,13 @@ pub fn Cellar.crop_left(self, harvest: Harvest) -> Drops {
 pub fn Cellar.press(edit self, into: BarrelIndex, harvest: Harvest, wanted: Drops?) -> Drops {
   claim is_pressed_in(old self, self, harvest)
 
+  // That barrel gets what was asked for, and no more is pressed than the season grew.
+  claim if succeeds {
+    result == (wanted else result)
+      and @barrels[into].drops_of(harvest) == (old @barrels)[into].drops_of(harvest) + result
+      and @pressed.drops_of(harvest) <= orchard.crop(harvest)
+  }
+
   room = @barrels.get(into)?.room() else fail Refusal.no_such_barrel
   left = @crop_left(harvest)
   drops = wanted else min(room, left)
