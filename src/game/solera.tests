@@ -58,3 +58,15 @@ test "an order on empty barrels does nothing" {
   var stock = cellar_of([(1, 0)])
   expect run_once(edit stock, [0], 6).is_empty()
 }
+
+test "a barrel is still refilled if the bottling's rounding leaves it a hair younger than its twin" {
+  var stock = cellar_of([(1, 4), (1, 4)])
+  for index in 0..2 {
+    for harvest in [9, 10] { _ = stock.press(index, harvest, 5 * drops_per_liter) }
+  }
+
+  var bottled = copy stock
+  _ = bottled.fill_bottles(0, 1, 30)
+  expect is_older(bottled.barrels[1], bottled.barrels[0])
+  expect run_once(edit stock, [0, 1], 1) == [:bottled(0, 1, 1), :topped_up(0, 1, 80_000)]
+}
