@@ -8,7 +8,17 @@
 - **Which barrel is "the oldest", when each holds a mixture?** I took the one with the greatest
   average age, by volume. The game ranks a standing order's barrels each time that it runs. Rule 5
   goes by that ranking, though the run's own draws are rounded to whole drops, which can tip two
-  barrels of nearly equal age the other way.
+  barrels of nearly equal age the other way. The top-up then goes ahead. It could be skipped, but
+  that would leave the oldest unfilled over a difference of a few drops.
+- **What if the machine's clock is wrong?** It's trusted, and a loft goes back no further than it
+  was last saved. Looking saves nothing. So if the clock is set back across the turn of a season, a
+  move can rewrite bottles and records that were only seen. Saving at each look would stop that, but
+  a look would then make a clock that's too far ahead permanent. Today only a move does, or a
+  refused one after more than 64 seasons.
+- **Should a player's share of the server be limited?** Only their requests at once are. Each move
+  saves the whole loft, which is about 2 MB for the heaviest, and each look at that one replays a
+  second or so of seasons once it's abandoned. A rate limit would bound both, and might refuse a
+  keen player's script.
 - **Does the preserver need powers in the game?** I took "runs this game" to mean that she runs the
   server. She sets the length of a season, and the game makes up the shop's orders.
 
@@ -25,7 +35,6 @@
 ## Other rules
 - A game begins in the spring of year 7. Its seasons turn from the moment of joining, even while the
   server is down. Ages count whole seasons, however late in one the fruit was pressed.
-- If the machine's clock is set back, a loft goes back no further than it was last saved.
 - Each season has one fruit, and a crop of 20 to 45 liters that can be pressed only in that season.
   Every player gets the same crops and shop orders on the same game dates.
 - A drop is 0.05 ml, a bottle is 250 ml and a barrel is 30 liters. Volumes are shown exactly, and
@@ -38,11 +47,15 @@
 - A barrel can be in one standing order. A run ranks its barrels once, at the start. It skips the
   empty ones, and takes those of equal age as they were listed.
 - A run that's short of vinegar or rack space bottles what it can, says so in the records, and still
-  tops up. Bottling by hand is all or nothing, and may empty a barrel.
+  tops up. One whose barrels are all empty records nothing.
+- Bottling by hand is all or nothing, and may empty a barrel.
 - The shop posts one order each season, for 2 to 6 bottles, which is open for 24 seasons. It's
   filled all at once, and each bottle has to meet it. Sharpness is judged as the label shows it.
 - A customer tips 1% for each point of their favorite flavor. The market pays 2 coins for a bottle,
   or nothing if it averages under a year.
-- Records and labels are kept until the player deletes their account.
+- Records and labels are kept until the player deletes their account. For ten minutes after joining
+  or logging in, that takes no password, and a wrong one is ignored.
+- A token lasts 30 days. An `Idempotency-Key` lasts one, and a repeat of a move whose reply was over
+  1 MiB gets 409 `already_done`.
 - A player may have eight requests open at once, and the next gets 429. Their looks and moves wait
   for any move of theirs that's being saved, and get 429 `busy` after 20 seconds of that.

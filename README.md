@@ -81,12 +81,17 @@ That the game never panics is only tested.
   label is stored just as it read.
 - Fruit is booked to the season that the clock shows, or to the loft's own if the clock has been set
   back. No bottle is dated later than that. The machine's clock is trusted.
-- A shop order that has been filled or has lapsed stays closed.
-- Players change only their own rows, and stored records and labels stay as they're written until
-  their player leaves. These two are also checked on every save.
+- Nothing is sold or bought in a loft that's behind the clock, and no standing order is left or
+  canceled there. A shop order that has been filled or has lapsed stays closed.
+- Nothing evaporates unless a season has turned.
+- Players change only their own rows, and stored records and labels stay as they're written for
+  as long as their player has a loft. These two are also checked on every save.
 
-Each of those is about one change, so data that was saved by anything else isn't covered. The server
-may not call `skip_proof`. Only the script in slow/ does, to load sample lofts into its own store.
+Each of those is about one change, so data that was saved by anything else isn't covered. They all
+let a change delete its player's whole game, and that only leaving does so is only tested. So is the
+rule that the seasons which a page shows, but doesn't save, are the ones that get saved later. The
+server may not call `skip_proof`. Only the script in slow/ does, to load sample lofts into its own
+store.
 
 **Of the game's own functions** (src/game/). That the routes pass them what the player asked for,
 and show what they return, is only tested.
@@ -101,6 +106,9 @@ and show what they return, is only tested.
 - Bringing a loft up to date partway through an absence leaves its barrels, bottles and records
   exactly as they'd have been. That saving and loading it changes nothing is only tested, in drawn
   games with power cuts.
+- No move evaporates a drop, and none changes the barrels but pressing, bottling and buying one.
+- A pressing that's accepted puts the amount that was asked for into its barrel, and never takes a
+  harvest past its crop. When one is accepted, and how much "all that fits" is, are only tested.
 - Each bottle, top-up and season's evaporation takes every harvest to within a drop of its share of
   the barrel at that moment, and always some of the youngest. Every bottle of a batch is within two
   drops of its share of the barrel as it was before the batch.
