@@ -505,6 +505,106 @@ test "leaving takes an old session's password, and erases the player's rows" wit
   })
 }
 
+const anns_password = "a long password"
+const bobs_password = "another long password"
+
+// `path` is /join or /login.
+fn enter(path: Str, name: Str, password: Str) -> TestClient {
+  login = json.object().put("name", name).put("password", password).finish()
+  as_user(name).with_login(anonymous().post(path, login))
+}
+
+fn ann_with_two_bottles() -> TestClient {
+  ann = enter("/join", "ann", anns_password)
+  expect ann.post("/barrels/1/bottle", `{"bottles":2}`).status() == 201
+  ann
+}
+
+fn game_of(player: TestClient) -> List<Text> {
+  ["/loft", "/records", "/bottles/1"].map(path => {
+    page = player.get(path)
+    expect page.status() == 200
+    page.body
+  })
+}
+
+fn leave(player: TestClient, password: Str) -> Reply {
+  player.call("DELETE", "/me", json.object().put("password", password).finish())
+}
+
+fn refusal_in(reply: Reply) -> Text {
+  expect reply.status() >= 400
+  "{reply.status()} {reply.text_at("error")}"
+}
+
+test "leaving with a wrong password is refused just after joining" with scenarios {
+  with_server(() => {
+    ann = ann_with_two_bottles()
+    before = game_of(ann)
+    expect refusal_in(leave(ann, "the wrong password")) == "403 bad_password"
+    expect game_of(ann) == before
+
+    kill()
+    start([])
+    expect game_of(ann) == before
+  })
+}
+
+test "leaving with a missing or empty password is refused" with scenarios {
+  with_server(() => {
+    ann = ann_with_two_bottles()
+    before = game_of(ann)
+    for body in ["", `{}`, `{"password":""}`] {
+      expect refusal_in(ann.call("DELETE", "/me", body)) == "403 bad_password"
+      expect game_of(ann) == before
+    }
+  })
+}
+
+test "leaving with a wrong password is refused just after logging in" with scenarios {
+  with_server(() => {
+    ann = ann_with_two_bottles()
+    wait(day)
+    returning = enter("/login", "ann", anns_password)
+    before = game_of(ann)
+    expect refusal_in(leave(returning, "the wrong password")) == "403 bad_password"
+    expect game_of(ann) == before and game_of(returning) == before
+  })
+}
+
+test "leaving with another player's password is refused" with scenarios {
+  with_server(() => {
+    (ann, bob) = (ann_with_two_bottles(), enter("/join", "bob", bobs_password))
+    (hers, his) = (game_of(ann), bob.get("/loft").body)
+    expect refusal_in(leave(ann, bobs_password)) == "403 bad_password"
+    expect game_of(ann) == hers and bob.get("/loft").body == his
+  })
+}
+
+test "leaving with the right password works after a wrong one" with scenarios {
+  with_server(() => {
+    ann = ann_with_two_bottles()
+    expect refusal_in(leave(ann, "the wrong password")) == "403 bad_password"
+    expect leave(ann, anns_password).status() == 204
+    expect refusal_in(ann.get("/loft")) == "401 bad_key"
+    login = `{"name":"ann","password":"a long password"}`
+    expect refusal_in(anonymous().post("/login", login)) == "401 bad_password"
+  })
+}
+
+test "leaving allows only ten wrong guesses in a row, even just after joining" with scenarios {
+  with_server(() => {
+    ann = ann_with_two_bottles()
+    before = game_of(ann)
+    for guess in 1..=10 {
+      expect refusal_in(leave(ann, "wrong guess {guess}")) == "403 bad_password"
+    }
+
+    expect refusal_in(leave(ann, "wrong guess 11")) == "429 too_many"
+    expect game_of(ann) == before
+  })
+}
+
 test "a bottle that's seen while a move is being saved keeps its label" with scenarios {
   with_server(() => {
     ann = sign_up("ann")
