@@ -33,6 +33,9 @@ claim never uses private_rows.read_as except [access.viewer_for, access.writer_f
 claim never uses access.viewer_for except [visit.look_up, visit.play]
 claim never uses access.writer_for except [visit.play, accounts.join]
 
+// Only leaving removes an account, and `State.rules` keeps a game until its account is gone.
+claim never uses members.remove_account except [accounts.leave]
+
 fn add_routes(edit router: http.Router<Text>) {
   accounts.add_routes(edit router)
   overview.add_routes(edit router)

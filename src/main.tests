@@ -605,6 +605,70 @@ test "leaving allows only ten wrong guesses in a row, even just after joining" w
   })
 }
 
+// What someone who has Ann's token might send in place of her password.
+table Guess   | body: Str {
+  no_body     | ""
+  left_out    | `{}`
+  null        | `{"password":null}`
+  empty       | `{"password":""}`
+  her_name    | `{"password":"ann"}`
+  bobs        | `{"password":"another long password"}`
+  bobs_login  | `{"name":"bob","password":"another long password"}`
+  cut_short   | `{"password":"a long passwor"}`
+  padded      | `{"password":"a long password "}`
+  capitalized | `{"password":"A long password"}`
+}
+
+type Interlude = clock_ahead(u8) | clock_back(u8) | new_login | restart
+data Attempt { after: Interlude?, guess: Guess }
+type Attempts = List<Attempt> where it.size <= 9  // This leaves Ann one of her ten tries.
+
+test "whenever it's tried, only a player's own password deletes their game" (attempts: Attempts)
+    with scenarios {
+  with_server(() => {
+    var ann = ann_with_two_bottles()
+    _ = enter("/join", "bob", bobs_password)
+    for attempt in attempts {
+      // Steps of five minutes keep a season from turning during an attempt.
+      match attempt.after {
+        some(:clock_ahead(steps)) => move_clock(5m * Int(steps))
+        some(:clock_back(steps)) => move_clock(5m * -Int(steps))
+        some(:new_login) => ann = enter("/login", "ann", anns_password)
+        some(:restart) => {
+          power_loss()
+          start([])
+        }
+        none => {}
+      }
+
+      before = game_of(ann)
+      expect refusal_in(ann.call("DELETE", "/me", attempt.guess.body)) == "403 bad_password"
+      expect game_of(ann) == before
+    }
+
+    expect leave(ann, anns_password).status() == 204
+    expect refusal_in(ann.get("/loft")) == "401 bad_key"
+  })
+}
+
+test "leaving at the same moment as another player still takes one's own password" with scenarios {
+  with_server(() => {
+    (ann, bob) = (ann_with_two_bottles(), enter("/join", "bob", bobs_password))
+    (hers, his, bottled) = simulate(
+      only: [],
+      () => tasks.all(
+        () => leave(ann, bobs_password),
+        () => leave(bob, bobs_password),
+        () => bottle_one(ann, 1),
+      ),
+    )
+
+    expect refusal_in(hers) == "403 bad_password"
+    expect his.status() == 204 and bottled.status() == 201
+    expect ann.get("/loft").int_at("bottles_on_rack") == 3
+  })
+}
+
 test "a bottle that's seen while a move is being saved keeps its label" with scenarios {
   with_server(() => {
     ann = sign_up("ann")

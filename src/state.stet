@@ -57,6 +57,13 @@ pub State is saved_state.Stored {
       tx.keeps_rule("history stays as it's written, until its player leaves", history_stays)
     proved require kept_history_stays
 
+    // This is only guarded, since a proof can't see whom the library calls `remove_member` for.
+    loft_stays = lofts.all_changes(
+      before.lofts,
+      (player, _, row) => row is not none or tx.members.get(player) is none,
+    )
+    tx.guard_rule("a loft stays for as long as its player has an account", loft_stays)
+
     // These would be slow to test on every save, so they're only proved. Only tests skip them.
     if not tx.skips_proof {
       proved require is_fairly_played(before, after, tx.user_id, tx.now)

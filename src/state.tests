@@ -1,4 +1,5 @@
 // These tests break each rule in `State.rules` on purpose, since the routes never do.
+import server/members
 import ./game/calendar { Calendar }
 
 // Returns whether the rules let `user_id` make this edit, when Ann is the only player so far.
@@ -47,6 +48,16 @@ test "a player can change only their own loft" {
   expect not is_allowed("bo", state => state.lofts.remove("ann"))
   expect not is_allowed("bo", state => state.lofts.put("ann", Private("bo", new_loft())))
   expect not is_allowed("bo", state => state.lofts.put("bo", Private("ann", new_loft())))
+}
+
+test "a loft can't be deleted while its player has an account" {
+  var joining = saved_state.fake_tx("", Moment.epoch())
+  ann = members.add_account(edit joining, "ann", members.no_password(), database).id
+  var before = State {}, tx = saved_state.fake_tx(ann, Moment.epoch())
+  add_player(edit before, ann)
+  tx.members = take joining.members
+  saved_state.run_rules(before, State {}, edit tx)
+  expect tx.broken_rule?.text() == "a loft stays for as long as its player has an account"
 }
 
 test "a removed player's game is deleted, and nobody else's is" {
