@@ -31,6 +31,8 @@
 5. A standing order only partly draws a barrel, and never tops one up from an older one.
 6. No bottle is sold twice, and no shop order pays twice.
 7. Nobody else can see or change my loft.
+8. My game is deleted only when I ask to leave and give my own password.
+9. A refused attempt to leave changes nothing in my game.
 
 ## Other rules
 - A game begins in the spring of year 7. Its seasons turn from the moment of joining, even while the
@@ -53,8 +55,9 @@
   filled all at once, and each bottle has to meet it. Sharpness is judged as the label shows it.
 - A customer tips 1% for each point of their favorite flavor. The market pays 2 coins for a bottle,
   or nothing if it averages under a year.
-- Records and labels are kept until the player deletes their account. For ten minutes after joining
-  or logging in, that takes no password, and a wrong one is ignored.
+- Records and labels are kept until the player deletes their account.
+- Leaving with a wrong, empty or missing password gets 403 `bad_password`. After ten wrong guesses
+  in quick succession it gets 429 `too_many` for a while, even with the right password.
 - A token lasts 30 days. An `Idempotency-Key` lasts one, and a repeat of a move whose reply was over
   1 MiB gets 409 `already_done`.
 - A player may have eight requests open at once, and the next gets 429. Their looks and moves wait

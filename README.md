@@ -47,7 +47,7 @@ bottles, and a short, busy one makes many young ones.
 | `GET /` | | The preserver's advice, fruits and woods. Anyone may read it |
 | `POST /join`, `POST /login` | `name`, `password` | Returns a `token` |
 | `POST /logout` | | Ends that token |
-| `DELETE /me` | `password` | Deletes your account and your game |
+| `DELETE /me` | `password` | Deletes your account and your game for good. It always takes your password |
 | `GET /loft` | | The date, the crop, and your coins, barrels and standing orders |
 | `POST /barrels` | `wood` | Buys a barrel of `oak`, `chestnut`, `acacia` or `juniper` |
 | `POST /barrels/:number/fill` | `liters`, or `{}` for all that fits | Presses this season's fruit |
@@ -88,10 +88,13 @@ That the game never panics is only tested.
   as long as their player has a loft. These two are also checked on every save.
 
 Each of those is about one change, so data that was saved by anything else isn't covered. They all
-let a change delete its player's whole game, and that only leaving does so is only tested. So is the
-rule that the seasons which a page shows, but doesn't save, are the ones that get saved later. The
-server may not call `skip_proof`. Only the script in slow/ does, to load sample lofts into its own
-store.
+let a change delete its player's whole game, as leaving has to. That the seasons which a page shows,
+but doesn't save, are the ones that get saved later is only tested. The server may not call
+`skip_proof`. Only the script in slow/ does, to load sample lofts into its own store.
+
+**Of leaving** (src/main.stet): no route or job but `DELETE /me` removes an account. That a loft
+stays for as long as its account does is checked on every save. That leaving takes the player's own
+password, and that a refused attempt changes nothing, are only tested.
 
 **Of the game's own functions** (src/game/). That the routes pass them what the player asked for,
 and show what they return, is only tested.

@@ -444,6 +444,10 @@ fn set_up_customer(name: Str) -> Customer {
   expect owner.post("/shop/23/fill", `{"bottles":[24,25,26,27]}`).status() == 200
   expect owner.post("/market", `{"bottles":[28]}`).status() == 200
   expect owner.post("/barrels", `{"wood":"juniper"}`).status() == 201
+
+  // This player shares the owner's password, so that the request can be replayed as the owner.
+  password = "{name} password"
+  expect leave(enter("/join", "{name}-twin", password), password).status() == 204
   Customer { people: [owner], leavers: [(spare, spare.new_request("POST", "/logout", ""))] }
 }
 

@@ -29,6 +29,12 @@ fn start() -> exec.Child {
   server
 }
 
+// Returns the reply's status.
+fn try_to_leave(api: web.Client, password: Str) -> u16? {
+  body = json.object().put("password", password).finish()
+  api.send("/me", web.Request { method: "DELETE", body: :json(body) }).status()
+}
+
 fn main() {
   url = settings.url("URL") else panic("URL isn't set")
   var api = web.Client { site: web.site(url) }, server = start()
@@ -60,6 +66,10 @@ fn main() {
   server = start()
   if api.get_json<Purse>("/loft").coins != 400 { panic("the coins are lost") }
   if api.get_json<json.RawJson>("/bottles/200") != rack[0] { panic("a label has changed") }
+
+  // Only here is a password really hashed.
+  if try_to_leave(api, "the wrong password") != 403 { panic("a wrong password wasn't refused") }
+  if try_to_leave(api, login.password) != 204 { panic("the right password was refused") }
 
   // On Windows, :term is a kill.
   stopped = exec.stop(server, :term, 10s)
