@@ -1,26 +1,7 @@
 # Notes
 
 ## Open questions about the spec
-- **Is fruit that nobody picks part of a harvest?** I took it not to be. A harvest is what the
-  player presses, and it goes straight into a barrel, so there's no fourth place for it to be.
-- **Does vinegar age in the bottle?** I took it not to. Age runs from the harvest to the bottling,
-  or waiting would be enough to meet any minimum age.
-- **Which barrel is "the oldest", when each holds a mixture?** I took the one with the greatest
-  average age, by volume. The game ranks a standing order's barrels each time that it runs. Rule 5
-  goes by that ranking, though the run's own draws are rounded to whole drops, which can tip two
-  barrels of nearly equal age the other way. The top-up then goes ahead. It could be skipped, but
-  that would leave the oldest unfilled over a difference of a few drops.
-- **What if the machine's clock is wrong?** It's trusted, and a loft goes back no further than it
-  was last saved. Looking saves nothing. So if the clock is set back across the turn of a season, a
-  move can rewrite bottles and records that were only seen. Saving at each look would stop that, but
-  a look would then make a clock that's too far ahead permanent. Today only a move does, or a
-  refused one after more than 64 seasons.
-- **Should a player's share of the server be limited?** Only their requests at once are. Each move
-  saves the whole loft, which is about 2 MB for the heaviest, and each look at that one replays a
-  second or so of seasons once it's abandoned. A rate limit would bound both, and might refuse a
-  keen player's script.
-- **Does the preserver need powers in the game?** I took "runs this game" to mean that she runs the
-  server. She sets the length of a season, and the game makes up the shop's orders.
+None.
 
 ## Rules that must always hold
 1. Every drop of each harvest is in a barrel, in a bottle or evaporated.
@@ -35,10 +16,15 @@
 9. A refused attempt to leave changes nothing in my game.
 
 ## Other rules
+- The preserver only runs the server, and has no powers in the game.
+- The machine's clock is trusted, and a loft goes back no further than it was last saved. Looking
+  saves nothing. A move saves it, and so does a refused one after more than 64 seasons.
 - A game begins in the spring of year 7. Its seasons turn from the moment of joining, even while the
   server is down. Ages count whole seasons, however late in one the fruit was pressed.
 - Each season has one fruit, and a crop of 20 to 45 liters that can be pressed only in that season.
   Every player gets the same crops and shop orders on the same game dates.
+- Fruit that nobody presses is no part of a harvest.
+- Vinegar doesn't age in the bottle.
 - A drop is 0.05 ml, a bottle is 250 ml and a barrel is 30 liters. Volumes are shown exactly, and
   averages, percentages and flavors are rounded down.
 - A loft holds 12 barrels and 200 bottles. The nth barrel that's bought costs 200 × n² coins.
@@ -48,6 +34,9 @@
   were left. An order first runs `every_seasons` after it's left. That's 1 to 400, for 1 to 80 bottles.
 - A barrel can be in one standing order. A run ranks its barrels once, at the start. It skips the
   empty ones, and takes those of equal age as they were listed.
+- The oldest barrel is the one with the greatest average age, by volume, at the start of a run, and
+  rule 5 goes by that. If the run's own rounding then tips two barrels of nearly equal age, the
+  top-up goes ahead.
 - A run that's short of vinegar or rack space bottles what it can, says so in the records, and still
   tops up. One whose barrels are all empty records nothing.
 - Bottling by hand is all or nothing, and may empty a barrel.
@@ -62,3 +51,5 @@
   1 MiB gets 409 `already_done`.
 - A player may have eight requests open at once, and the next gets 429. Their looks and moves wait
   for any move of theirs that's being saved, and get 429 `busy` after 20 seconds of that.
+- There's no further limit on a player's share of the server. The players are one farmhouse's
+  customers.

@@ -17,6 +17,10 @@ shop orders for a certain sharpness, fruit or minimum age.
 | `DATA` | data | The folder for its data |
 | `SEASON_SECONDS` | 3600 | The length of a season, for players who join from then on |
 
+**Keep the machine's clock right,** and check it before you start the server, because the game trusts
+it. A clock that's set ahead can age lofts for good, even if you put it right afterward. One that's
+set back can change bottles and records that a player has only looked at.
+
 ## A first visit
 
 Join, and use the token that comes back:
