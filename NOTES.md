@@ -14,6 +14,9 @@ None.
 7. Nobody else can see or change my loft.
 8. My game is deleted only when I ask to leave and give my own password.
 9. A refused attempt to leave changes nothing in my game.
+10. My hand never sells a bottle that I told him to keep.
+11. He presses only the fruits and barrels that I named, and does nothing outside his term.
+12. He's bound by every rule that binds me, and checking in more often never changes what he does.
 
 ## Other rules
 - The preserver only runs the server, and has no powers in the game.
@@ -29,9 +32,10 @@ None.
   averages, percentages and flavors are rounded down.
 - A loft holds 12 barrels and 200 bottles. The nth barrel that's bought costs 200 × n² coins.
 - Each season a barrel loses 5 ml, and 0.1% to 1% more by its wood and the heat. One that's never
-  refilled is dry within 300 years. Once they all are, nothing more is recorded.
+  refilled is dry within 300 years. A season that begins with them all dry records no evaporation.
 - At the turn of a season, barrels mature first, and then standing orders run in the order that they
-  were left. An order first runs `every_seasons` after it's left. That's 1 to 400, for 1 to 80 bottles.
+  were left. Then the hand presses, fills shop orders and goes to market, in that order.
+- A standing order first runs `every_seasons` after it's left. That's 1 to 400, for 1 to 80 bottles.
 - A barrel can be in one standing order. A run ranks its barrels once, at the start. It skips the
   empty ones, and takes those of equal age as they were listed.
 - The oldest barrel is the one with the greatest average age, by volume, at the start of a run, and
@@ -44,6 +48,22 @@ None.
   filled all at once, and each bottle has to meet it. Sharpness is judged as the label shows it.
 - A customer tips 1% for each point of their favorite flavor. The market pays 2 coins for a bottle,
   or nothing if it averages under a year.
+- Hiring a hand is free. It replaces any earlier one, along with his totals and the bottles that he
+  was to keep, unless it's refused. Neither hiring nor dismissing him makes a record.
+- A hiring is refused for a barrel that I don't have, a bottle that isn't on my rack, or either one
+  listed twice. A fruit may be listed twice. His instructions are shown as I gave them, even after
+  I've sold a bottle that he was to keep.
+- The hand works at the next `seasons` turns, even if every barrel is dry, and never bottles. He
+  records each pressing and sale, with bottle numbers rising, and then the end of his term. He's
+  shown until he's dismissed or replaced.
+- He presses all that fits into each barrel that names the new season's fruit, in the order listed,
+  until the crop is gone. What's left is mine to press.
+- He tries every open shop order, the earliest first, including the new season's. He picks as
+  `suitable_bottles` does, from those that I don't keep, and skips an order that he can't fill whole.
+  He keeps a tenth of what each pays with its tips, rounded down.
+- At the market he sells just enough to bring the rack down to `rack_limit`, counting the bottles
+  that I keep, or else all that he may. The lowest `youngest_years` goes first, and of equals the
+  highest number. I get the whole price.
 - Records and labels are kept until the player deletes their account.
 - Leaving with a wrong, empty or missing password gets 403 `bad_password`. After ten wrong guesses
   in quick succession it gets 429 `too_many` for a while, even with the right password.
