@@ -18,6 +18,7 @@ import ./api/almanac
 import ./api/barrels
 import ./api/books
 import ./api/bottles
+import ./api/hiring
 import ./api/overview
 import ./api/records
 import ./api/selling
@@ -45,6 +46,7 @@ fn add_routes(edit router: http.Router<Text>) {
   records.add_routes(edit router)
   standing_orders.add_routes(edit router)
   selling.add_routes(edit router)
+  hiring.add_routes(edit router)
   almanac.add_routes(edit router)
   router.health("/healthz", () => true)
 }

@@ -435,6 +435,9 @@ fn stock_rack(owner: TestClient, name: Str) {
   _ = owner.post("/barrels/1/bottle", `{"bottles":10}`)
 }
 
+const busy_hand = `{"seasons":9,"press":[{"barrel":4,"fruits":["cherry","apple"]}],`
+  + `"fill_orders":true,"rack_limit":5,"keep":[2]}`
+
 // The next three tests find each route by themselves. If one of them can't make a request work,
 // send that route one here.
 fn set_up_customer(name: Str) -> Customer {
@@ -444,6 +447,9 @@ fn set_up_customer(name: Str) -> Customer {
   expect owner.post("/shop/23/fill", `{"bottles":[24,25,26,27]}`).status() == 200
   expect owner.post("/market", `{"bottles":[28]}`).status() == 200
   expect owner.post("/barrels", `{"wood":"juniper"}`).status() == 201
+  expect owner.post("/hand", `{"seasons":1}`).status() == 201
+  expect owner.delete("/hand").status() == 204
+  expect owner.post("/hand", busy_hand).status() == 201
 
   // This player shares the owner's password, so that the request can be replayed as the owner.
   password = "{name} password"
@@ -479,12 +485,14 @@ test "no sequence of requests breaks a rule" (seed: request_search.Seed) with sc
 // The set-up has to make a move. If Ann's is the server's only one, the two worlds use up simulated
 // random numbers differently, and a later login gets a different token in each.
 test "nobody else can tell what Ann does in her loft" with scenarios {
+  set_time_limit(120s)
   (path, body) = each(
     ("/barrels/4/fill", `{"liters":3}`),
     ("/barrels/2/bottle", `{"bottles":2}`),
     ("/shop/21/fill", `{"bottles":[1,2]}`),
     ("/market", `{"bottles":[3]}`),
     ("/standing-orders", `{"barrels":[5],"bottles":1,"every_seasons":1}`),
+    ("/hand", `{"seasons":3,"rack_limit":0}`),
   )
 
   two_worlds.run(with_server, worlds => {
@@ -752,5 +760,78 @@ test "a move that's stuck holds up only its own player, who's told so" with scen
     expect later.0.text_at("error") == "busy" and later.1.status() == 429
     expect later.2.status() == 200
     expect stuck.status() == 201 and ann.get("/loft").int_at("bottles_on_rack") == 1
+  })
+}
+
+const cherry_and_quince = `{"seasons":2,"press":[{"barrel":4,"fruits":["cherry","quince"]}]}`
+
+fn hire(player: TestClient, instructions: Str) {
+  expect player.post("/hand", instructions).status() == 201
+}
+
+fn bottle_from(player: TestClient, barrel: Int, count: Int) {
+  body = json.object().put("bottles", count).finish()
+  expect player.post("/barrels/{barrel}/bottle", body).status() == 201
+}
+
+test "a hand is shown with his instructions, until he's replaced" with scenarios {
+  with_server(() => {
+    ann = sign_up("ann")
+    bottle_from(ann, 1, 2)
+    records = ann.get("/records").body
+    hired = ann.post("/hand", busy_hand)
+    expect hired.status() == 201
+    expect hired.body
+      == `{"seasons":9,"press":[{"barrel":4,"fruits":["cherry","apple"]}],"fill_orders":true,`
+        + `"rack_limit":5,"keep":[2],"works_through":{"year":9,"season":"summer"},"working":true,`
+        + `"pressed_ml":0.00,"orders_filled":0,"bottles_sold":0,"earned":0}`
+    power_loss()
+    start([])
+    expect ann.get("/loft").json_at("hand") == hired.body
+
+    hire(ann, `{"seasons":400}`)
+    expect ann.get("/loft").json_at("hand")
+      == `{"seasons":400,"press":[],"fill_orders":false,"keep":[],`
+        + `"works_through":{"year":107,"season":"spring"},"working":true,`
+        + `"pressed_ml":0.00,"orders_filled":0,"bottles_sold":0,"earned":0}`
+    expect ann.get("/records").body == records and ann.get("/loft").int_at("coins") == 0
+  })
+}
+
+test "a refused hiring leaves the earlier hand, and only his own player can dismiss him"
+    with scenarios {
+  with_server(() => {
+    ann = sign_up("ann")
+    expect refusal_in(ann.delete("/hand")) == "404 no_hand"
+    expect not ann.get("/loft").contains("hand")
+
+    hired = ann.post("/hand", cherry_and_quince).body
+    for (body, refusal) in [
+      (`{}`, "400 bad_request"),
+      (`{"seasons":0}`, "400 bad_request"),
+      (`{"seasons":401}`, "400 bad_request"),
+      (`{"seasons":1,"rack_limit":-1}`, "400 bad_request"),
+      (`{"seasons":1,"rack_limit":201}`, "400 bad_request"),
+      (`{"seasons":1,"press":[{"barrel":4,"fruits":[]}]}`, "400 bad_request"),
+      (`{"seasons":1,"press":[{"barrel":4,"fruits":["plum"]}]}`, "400 bad_request"),
+      (`{"seasons":1,"press":[{"barrel":5,"fruits":["apple"]}]}`, "404 no_such_barrel"),
+      (
+        `{"seasons":1,"press":[{"barrel":4,"fruits":["apple"]},{"barrel":4,"fruits":["cherry"]}]}`,
+        "400 listed_twice",
+      ),
+      (`{"seasons":1,"keep":[1]}`, "409 not_on_rack"),
+    ] {
+      expect (body, refusal_in(ann.post("/hand", body))) == (body, refusal)
+    }
+
+    bottle_from(ann, 1, 1)
+    expect refusal_in(ann.post("/hand", `{"seasons":1,"keep":[1,1]}`)) == "400 listed_twice"
+    expect refusal_in(sign_up("bo").delete("/hand")) == "404 no_hand"
+    expect ann.get("/loft").json_at("hand") == hired
+
+    expect ann.delete("/hand").status() == 204
+    move_clock(1h)
+    expect ann.get("/loft").json_at("barrels.3.ml") == "0.00"
+    expect not ann.get("/loft").contains("hand") and not ann.get("/records").contains("hand")
   })
 }

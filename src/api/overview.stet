@@ -3,6 +3,7 @@ import json { Json }
 import server/http { Request, SignedIn }
 import server/verbs { Verbs }
 import ./barrels { BarrelView }
+import ./hiring { HandView }
 import ./standing_orders { StandingOrderView }
 import ./views { DateView, HarvestView, Milliliters }
 import ./visit
@@ -18,6 +19,7 @@ data LoftView is Json {
   barrel_price: Size?,
   bottles_on_rack: Int,
   standing_orders: List<StandingOrderView>,
+  hand: HandView?,
   barrels: List<BarrelView>,
 }
 
@@ -31,6 +33,7 @@ fn show_loft(caller: SignedIn<Text>, request: Request) -> LoftView {
     barrel_price: loft.barrel_price(),
     bottles_on_rack: loft.cellar.rack.size,
     standing_orders: loft.standing_orders.map(order => standing_orders.view(loft, order)),
+    hand: loft.hand.map(hired => hiring.view(hired, loft.season)),
     barrels: List.filled_by(loft.cellar.barrels.size, index => barrels.view(loft, index)),
   })
 }

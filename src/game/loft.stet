@@ -6,6 +6,7 @@ import ./blend { Drops, Harvest, drops_per_liter }
 import ./bottle { Bottle, BottleNumber }
 import ./calendar { Calendar, Season }
 import ./cellar { BarrelIndex, BottleCount, Cellar }
+import ./hand { Hand, Instructions }
 import ./journal { Journal, Record }
 import ./refusal { Refusal }
 import ./shop
@@ -21,6 +22,7 @@ pub type Loft {
   last_standing_order: Int = 0,
   pub readonly coins: Size = 0,
   filled_orders: List<Season> = [],  // Only the recent ones, which would otherwise be open.
+  pub readonly hand: Hand? = none,
 }
   claim every method { follows(old self, self) }
   claim every method except [take_labels] { hands_over(old self, self, []) }
@@ -198,6 +200,23 @@ pub fn Loft.leave_standing_order(
 pub fn Loft.cancel_standing_order(edit self, number: Int) {
   at = @standing_orders.find_where(order => order.number == number) else fail Refusal.no_such_order
   _ = @standing_orders.remove(at)
+}
+
+// Hires a hand in place of any earlier one. His first turn is the next.
+pub fn Loft.hire(edit self, told: Instructions) -> Hand {
+  barrels = told.press.map(entry => entry.into)
+  if barrels.any(index => index >= @cellar.barrels.size) { fail Refusal.no_such_barrel }
+  if Set.of(barrels).size < barrels.size { fail Refusal.listed_twice }
+  _ = @cellar.pick(told.keep)
+
+  hired = Hand { told, hired_in: @season }
+  @hand = hired
+  hired
+}
+
+pub fn Loft.dismiss_hand(edit self) {
+  if @hand is none { fail Refusal.no_hand }
+  @hand = none
 }
 
 // Returns what the bottles earned.

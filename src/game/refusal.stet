@@ -18,4 +18,5 @@ pub table Refusal    | status: u16 | message: Literal {
   too_little_fruit   | 409         | "The blend has too little of the fruit that was ordered."
   too_mild           | 409         | "The vinegar is milder than was ordered."
   too_sharp          | 409         | "The vinegar is sharper than was ordered."
+  no_hand            | 404         | "You have no cellar hand."
 }

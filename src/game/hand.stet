@@ -1,0 +1,35 @@
+// The cellar hand, who keeps a loft going while its player is away.
+import ./blend { Drops }
+import ./bottle { BottleNumber }
+import ./calendar { Season }
+import ./cellar { BarrelIndex, rack_size }
+import ./orchard { Fruit }
+
+pub type Term = Int where 1 <= it <= 400
+pub type RackLimit = Int where 0 <= it <= rack_size
+pub type Fruits = List<Fruit> where it.size >= 1
+
+pub data Pressing { into: BarrelIndex, fruits: Fruits }
+
+pub data Instructions {
+  seasons: Term,
+  press: List<Pressing> = [],
+  fill_orders: Bool = false,
+  rack_limit: RackLimit? = none,
+  keep: List<BottleNumber> = [],
+}
+
+// What he's done since he was hired. `earned` is the player's share.
+pub data Totals {
+  pressed: Drops = 0,
+  orders_filled: Size = 0,
+  bottles_sold: Size = 0,
+  earned: Size = 0,
+}
+
+pub data Hand { told: Instructions, hired_in: Season, totals: Totals = Totals {} }
+
+// The season that begins with his last turn.
+pub fn Hand.works_through(self) -> Season { @hired_in + @told.seasons }
+
+pub fn Hand.has_turn_after(self, season: Season) -> Bool { season < @works_through() }
