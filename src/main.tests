@@ -835,3 +835,104 @@ test "a refused hiring leaves the earlier hand, and only his own player can dism
     expect not ann.get("/loft").contains("hand") and not ann.get("/records").contains("hand")
   })
 }
+
+// The latest records, oldest first, as in "summer 7: Barrel 1 dried out."
+fn latest_records(player: TestClient, count: Int) -> List<Text> {
+  page = player.get("/records?limit={count}")
+  List
+    .filled_by(page.int_at("records.size"), at => {
+      (season, year) =
+        (page.text_at("records.{at}.date.season"), page.int_at("records.{at}.date.year"))
+      "{season} {year}: {page.text_at("records.{at}.text")}"
+    })
+    .reversed()
+}
+
+fn records_of_hand(player: TestClient) -> List<Text> {
+  latest_records(player, 200).filter(record => record.contains("cellar hand"))
+}
+
+fn record_count(player: TestClient) -> Int { player.get("/records").int_at("records.0.number") }
+
+// The numbers of the bottles on the rack, rising.
+fn rack_of(player: TestClient) -> List<Int> {
+  page = player.get("/bottles?limit=200")
+  List.filled_by(page.int_at("bottles.size"), at => page.int_at("bottles.{at}.number")).reversed()
+}
+
+test "a hand presses the fruits that were named, during his term" with scenarios {
+  with_server(() => {
+    ann = sign_up("ann")
+    hired = ann.post("/hand", cherry_and_quince)
+    expect hired.status() == 201 and hired.json_at("working") == "true"
+    expect hired.json_at("works_through") == `{"year":7,"season":"autumn"}`
+    expect ann.get("/loft").json_at("barrels.3.ml") == "0.00"
+
+    for working in ["true", "false", "false", "false"] {
+      move_clock(1h)
+      expect ann.get("/loft").json_at("hand.working") == working
+    }
+
+    shown = ann.get("/loft")
+    expect shown.json_at("barrels.3.ml") == "29775.45"
+    expect shown.json_at("barrels.3.vinegar.fruit_percent") == `{"cherry":100.00}`
+    expect shown.json_at("hand.pressed_ml") == "30000.00"
+    expect ann.get("/harvests").json_at("harvests.0.pressed_ml") == "30000.00"
+    expect record_count(ann) == 6
+    expect latest_records(ann, 6).count(record => record.contains("through the wood")) == 4
+    expect records_of_hand(ann) == [
+      "summer 7: The cellar hand pressed 30,000 ml of cherry into barrel 4.",
+      "autumn 7: The cellar hand's term ended.",
+    ]
+
+    expect ann.delete("/hand").status() == 204
+  })
+}
+
+test "a hand fills the barrels in the order listed, until the crop is gone" with scenarios {
+  with_server(() => {
+    ann = sign_up("ann")
+    bottle_from(ann, 1, 114)
+    hire(
+      ann,
+      `{"seasons":1,"press":[{"barrel":4,"fruits":["cherry"]},{"barrel":1,"fruits":["cherry"]}]}`,
+    )
+    move_clock(1h)
+    expect records_of_hand(ann) == [
+      "summer 7: The cellar hand pressed 30,000 ml of cherry into barrel 4.",
+      "summer 7: The cellar hand pressed 13,000 ml of cherry into barrel 1.",
+      "summer 7: The cellar hand's term ended.",
+    ]
+
+    shown = ann.get("/loft")
+    expect shown.json_at("barrels.0.ml") == "13066.30" and shown.json_at("crop_left_ml") == "0.00"
+    expect refusal_in(ann.post("/barrels/2/fill", `{}`)) == "409 crop_used_up"
+  })
+}
+
+test "a hand presses even if every barrel is dry" with scenarios {
+  with_server(() => {
+    ann = sign_up("ann")
+    for (barrel, count) in [(1, 114), (2, 113), (3, 117)] {
+      bottle_from(ann, barrel, count)
+      expect ann.post("/market", json.object().put("bottles", rack_of(ann)).finish()).status()
+        == 200
+    }
+
+    move_clock(42h)
+    dry = ann.get("/loft")
+    expect dry.json_at("date") == `{"year":17,"season":"autumn"}`
+    expect [0, 1, 2, 3].all(at => dry.json_at("barrels.{at}.ml") == "0.00")
+
+    move_clock(18h)
+    earlier = record_count(ann)
+    hire(ann, `{"seasons":400,"press":[{"barrel":1,"fruits":["quince"]}]}`)
+    move_clock(4h)
+    expect ann.get("/loft").json_at("barrels.0.ml") == "29965.00"
+    expect record_count(ann) == earlier + 2
+    expect latest_records(ann, 2) == [
+      "winter 22: The cellar hand pressed 30,000 ml of quince into barrel 1.",
+      "winter 22: The season took 35 ml through the wood.",
+    ]
+  })
+}

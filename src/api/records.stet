@@ -4,6 +4,8 @@ import server/http { Request, SignedIn }
 import server/verbs { Verbs }
 import /src/game/blend { Drops }
 import /src/game/bottle { BottleNumber }
+import /src/game/calendar { Season }
+import /src/game/cellar { BarrelIndex }
 import /src/game/journal { Record }
 import /src/game/orchard
 import ./paging { Paging }
@@ -32,6 +34,10 @@ fn amount(drops: Drops) -> Text {
   "{views.milliliters(drops).text().without_trailing_zeros().with_commas()} ml"
 }
 
+fn pressing(into: BarrelIndex, drops: Drops, season: Season) -> Text {
+  "{amount(drops)} of {orchard.fruit_of(season)} into barrel {into + 1}"
+}
+
 fn listed(bottles: [BottleNumber]) -> Text {
   noun = if bottles.size == 1 { "bottle" } else { "bottles" }
   "{noun} {bottles.map(number => "{number}").join(", ")}"
@@ -39,8 +45,7 @@ fn listed(bottles: [BottleNumber]) -> Text {
 
 fn describe(record: Record) -> Text {
   match record.event {
-    :pressed(into, drops) =>
-      "Pressed {amount(drops)} of {orchard.fruit_of(record.season)} into barrel {into + 1}."
+    :pressed(into, drops) => "Pressed {pressing(into, drops, record.season)}."
     :evaporated(drops) => "The season took {amount(drops)} through the wood."
     :ran_dry(index) => "Barrel {index + 1} dried out."
     :bottled(source, first, 1) => "Filled bottle {first} from barrel {source + 1}."
@@ -56,5 +61,7 @@ fn describe(record: Record) -> Text {
       "Sold {listed(bottles)} to {customer.title} for {coins.with_noun("coin", "coins")}."
     :bought_barrel(index, wood, coins) =>
       "Bought barrel {index + 1}, of {wood}, for {coins.with_noun("coin", "coins")}."
+    :hand_pressed(into, drops) => "The cellar hand pressed {pressing(into, drops, record.season)}."
+    :hand_term_ended => "The cellar hand's term ended."
   }
 }

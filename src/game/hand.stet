@@ -5,6 +5,9 @@ import ./calendar { Season }
 import ./cellar { BarrelIndex, rack_size }
 import ./orchard { Fruit }
 
+// Who makes a move.
+pub type Worker = player | hand
+
 pub type Term = Int where 1 <= it <= 400
 pub type RackLimit = Int where 0 <= it <= rack_size
 pub type Fruits = List<Fruit> where it.size >= 1
@@ -31,5 +34,7 @@ pub data Hand { told: Instructions, hired_in: Season, totals: Totals = Totals {}
 
 // The season that begins with his last turn.
 pub fn Hand.works_through(self) -> Season { @hired_in + @told.seasons }
+
+pub fn Hand.works_in(self, season: Season) -> Bool { @hired_in < season <= @works_through() }
 
 pub fn Hand.has_turn_after(self, season: Season) -> Bool { season < @works_through() }

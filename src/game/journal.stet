@@ -18,6 +18,8 @@ pub type Event =
   | sold_at_market(bottles: List<BottleNumber>, coins: Size)
   | filled_order(customer: Customer, bottles: List<BottleNumber>, coins: Size)
   | bought_barrel(index: BarrelIndex, wood: Wood, coins: Size)
+  | hand_pressed(into: BarrelIndex, drops: Drops)
+  | hand_term_ended
 
 pub data Record { season: Season, event: Event }
 

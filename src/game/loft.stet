@@ -1,13 +1,14 @@
 // One player's whole game. Nothing here reads a clock or a disk.
-part rules, proofs/checking_in
+part hand_work, rules, proofs/checking_in
 
 import server/store
 import ./blend { Drops, Harvest, drops_per_liter }
 import ./bottle { Bottle, BottleNumber }
 import ./calendar { Calendar, Season }
 import ./cellar { BarrelIndex, BottleCount, Cellar }
-import ./hand { Hand, Instructions }
+import ./hand { Hand, Instructions, Worker }
 import ./journal { Journal, Record }
+import ./orchard
 import ./refusal { Refusal }
 import ./shop
 import ./solera { BottlesPerRun, Interval, StandingOrder }
@@ -93,6 +94,11 @@ pub proof fn checking_in_changes_nothing(loft: Loft, visit: Moment, end: Moment)
   waiting_in_two_parts(loft, loft.calendar.season_at(visit), loft.calendar.season_at(end))
 }
 
+fn Loft.has_working_hand(self) -> Bool { @hand is some(hired) and hired.has_turn_after(@season) }
+
+// Whether nothing more can happen until the player makes a move.
+fn Loft.is_at_rest(self) -> Bool { @cellar.is_dry() and not @has_working_hand() }
+
 const seasons_per_stage = 64
 
 // A time partway to `now`, if getting there in one go could take long.
@@ -101,12 +107,12 @@ pub fn Loft.stage_toward(self, now: Moment) -> Moment? {
   claim if @season >= calendar.arrival {
     match result {
       some(partway) => partway < now and @calendar.season_at(partway) == @season + 64
-      none => @cellar.is_dry() or @calendar.season_at(now) <= @season + 64
+      none => @is_at_rest() or @calendar.season_at(now) <= @season + 64
     }
   }
 
   stage = @calendar.end_of(@season + seasons_per_stage - 1)
-  if stage < now and not @cellar.is_dry() { stage } else { none }
+  if stage < now and not @is_at_rest() { stage } else { none }
 }
 
 fn Loft.in_season(take self, season: Season) -> Loft {
@@ -118,8 +124,8 @@ fn Loft.in_season(take self, season: Season) -> Loft {
     invariant identical(after_waiting(self, season), after_waiting(old self, season))
     invariant follows_untouched(old self, self)
 
-    // Nothing happens in a dry cellar, so the rest of a long absence costs nothing.
-    if @cellar.is_dry() { @season = season } else { self = @next_season() }
+    // Every loft comes to rest, so the remainder of a long absence costs nothing.
+    if @is_at_rest() { @season = season } else { self = @next_season() }
   }
 
   self
@@ -129,7 +135,7 @@ fn Loft.next_season(take self) -> Loft {
   claim result.season == old @season + 1
   claim follows_untouched(old self, result)
 
-  @mature()
+  if not @cellar.is_dry() { @mature() }
   @season += 1
   for order in @standing_orders {
     invariant follows_untouched(old self, self)
@@ -137,6 +143,7 @@ fn Loft.next_season(take self) -> Loft {
     if order.next_run(@season - 1) == @season { order.run(edit @cellar, edit @journal, @season) }
   }
 
+  @let_hand_work()
   self
 }
 
@@ -162,9 +169,12 @@ pub fn Loft.take_labels(edit self) -> List<Bottle> {
 }
 
 // Presses this season's fruit into a barrel. With no amount, it presses as much as it can.
-pub fn Loft.fill(edit self, into: BarrelIndex, wanted: Drops?) {
+pub fn Loft.fill(edit self, into: BarrelIndex, wanted: Drops?, by: Worker = :player) {
   drops = @cellar.press(into, @season, wanted)
-  @journal.note(@season, :pressed(into, drops))
+  @journal.note(@season, match by {
+    :player => :pressed(into, drops)
+    :hand => :hand_pressed(into, drops)
+  })
 }
 
 pub fn Loft.fill_bottles(edit self, source: BarrelIndex, count: BottleCount) {

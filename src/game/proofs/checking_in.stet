@@ -14,7 +14,7 @@ spec fn after_waiting(loft: Loft, until: Season) -> Loft? {
   decreases max(until - loft.season, 0)
 
   if loft.season >= until { return loft }
-  if loft.cellar.is_dry() { return Loft { ..loft, season: until } }
+  if loft.is_at_rest() { return Loft { ..loft, season: until } }
   after_waiting(try after_one_season(loft), until)
 }
 
