@@ -936,3 +936,64 @@ test "a hand presses even if every barrel is dry" with scenarios {
     ]
   })
 }
+
+fn totals_of_hand(player: TestClient) -> List<Text> {
+  shown = player.get("/loft")
+  ["pressed_ml", "orders_filled", "bottles_sold", "earned"].map(
+    name => shown.json_at("hand.{name}")
+  )
+}
+
+test "a hand fills the shop's orders, earliest first, and keeps a tenth" with scenarios {
+  with_server(() => {
+    ann = sign_up("ann")
+    bottle_from(ann, 1, 20)
+    label = ann.get("/bottles/11").body
+    hire(ann, `{"seasons":1,"fill_orders":true}`)
+    move_clock(1h)
+    expect records_of_hand(ann) == [
+      "summer 7: The cellar hand sold bottles 1, 2, 3, 4, 5 to the innkeeper for 200 coins, and kept 20.",
+      "summer 7: The cellar hand sold bottles 6, 7, 8, 9, 10 to the gamekeeper for 130 coins, and kept 13.",
+      "summer 7: The cellar hand sold bottles 11, 12 to the cheesemaker for 60 coins, and kept 6.",
+      "summer 7: The cellar hand sold bottles 13, 14, 15, 16 to the butcher for 136 coins, and kept 13.",
+      "summer 7: The cellar hand's term ended.",
+    ]
+
+    expect ann.get("/loft").int_at("coins") == 474 and rack_of(ann) == [17, 18, 19, 20]
+    expect totals_of_hand(ann) == ["0.00", "4", "16", "474"]
+    expect refusal_in(ann.post("/shop/21/fill", `{"bottles":[17,18]}`)) == "409 order_closed"
+
+    // His sales can be traced both before and after a move saves them.
+    expect ann.get("/bottles/11").body == label
+    books = ann.get("/harvests")
+    expect books.json_at("harvests.5.in_sold_bottles_ml") != "0.00"
+    save_loft(ann)
+    expect ann.get("/bottles/11").body == label and ann.get("/harvests").body == books.body
+  })
+}
+
+test "a hand fills an order from the bottles that aren't kept" with scenarios {
+  with_server(() => {
+    ann = sign_up("ann")
+    bottle_from(ann, 1, 3)
+    hire(ann, `{"seasons":1,"fill_orders":true,"keep":[1]}`)
+    move_clock(1h)
+    expect records_of_hand(ann)[0]
+      == "summer 7: The cellar hand sold bottles 2, 3 to the cheesemaker for 60 coins, and kept 6."
+    expect ann.get("/loft").int_at("coins") == 54 and rack_of(ann) == [1]
+  })
+}
+
+test "a hand skips an order that needs a kept bottle, which its player may still sell"
+    with scenarios {
+  with_server(() => {
+    ann = sign_up("ann")
+    bottle_from(ann, 1, 3)
+    hire(ann, `{"seasons":1,"fill_orders":true,"keep":[1,2]}`)
+    move_clock(1h)
+    expect ann.get("/loft").int_at("coins") == 0 and rack_of(ann) == [1, 2, 3]
+    expect ann.post("/shop/21/fill", `{"bottles":[1,2]}`).int_at("earned") == 60
+    expect ann.get("/loft").json_at("hand.keep") == "[1,2]"
+    expect totals_of_hand(ann) == ["0.00", "0", "0", "0"]
+  })
+}

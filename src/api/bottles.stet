@@ -54,6 +54,8 @@ fn list_rack(caller: SignedIn<Text>, request: Request, wanted: Paging) -> Labels
 fn show_label(caller: SignedIn<Text>, request: Request, number: BottleNumber) -> LabelView {
   visit.look_up(caller, request, (player, state, now) => {
     if player.sold_bottle(state, number) is some(sold) { return label(sold) }
-    error.found(player.loft(state, now).cellar.racked(number).map(label))
+    loft = player.loft(state, now)
+    if loft.journal.unfiled_label(number) is some(sold_by_hand) { return label(sold_by_hand) }
+    error.found(loft.cellar.racked(number).map(label))
   })
 }

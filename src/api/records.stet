@@ -43,6 +43,10 @@ fn listed(bottles: [BottleNumber]) -> Text {
   "{noun} {bottles.map(number => "{number}").join(", ")}"
 }
 
+fn sale(bottles: [BottleNumber], buyer: Str, coins: Size) -> Text {
+  "{listed(bottles)} {buyer} for {coins.with_noun("coin", "coins")}"
+}
+
 fn describe(record: Record) -> Text {
   match record.event {
     :pressed(into, drops) => "Pressed {pressing(into, drops, record.season)}."
@@ -55,13 +59,13 @@ fn describe(record: Record) -> Text {
       "Topped up barrel {into + 1} with {amount(drops)} from barrel {source + 1}."
     :ran_low(index) => "A standing order fell short, since barrel {index + 1} had no more to spare."
     :rack_was_full => "A standing order fell short, since the rack was full."
-    :sold_at_market(bottles, coins) =>
-      "Sold {listed(bottles)} at the market for {coins.with_noun("coin", "coins")}."
-    :filled_order(customer, bottles, coins) =>
-      "Sold {listed(bottles)} to {customer.title} for {coins.with_noun("coin", "coins")}."
+    :sold_at_market(bottles, coins) => "Sold {sale(bottles, "at the market", coins)}."
+    :filled_order(customer, bottles, coins) => "Sold {sale(bottles, "to {customer.title}", coins)}."
     :bought_barrel(index, wood, coins) =>
       "Bought barrel {index + 1}, of {wood}, for {coins.with_noun("coin", "coins")}."
     :hand_pressed(into, drops) => "The cellar hand pressed {pressing(into, drops, record.season)}."
+    :hand_filled_order(customer, bottles, coins, fee) =>
+      "The cellar hand sold {sale(bottles, "to {customer.title}", coins)}, and kept {fee}."
     :hand_term_ended => "The cellar hand's term ended."
   }
 }

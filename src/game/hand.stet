@@ -8,6 +8,14 @@ import ./orchard { Fruit }
 // Who makes a move.
 pub type Worker = player | hand
 
+// What he keeps of a shop order's pay.
+pub fn Worker.fee_on(self, paid: Int) -> Int {
+  match self {
+    :player => 0
+    :hand => paid / 10
+  }
+}
+
 pub type Term = Int where 1 <= it <= 400
 pub type RackLimit = Int where 0 <= it <= rack_size
 pub type Fruits = List<Fruit> where it.size >= 1

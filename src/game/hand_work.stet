@@ -7,17 +7,17 @@ fn Loft.let_hand_work(edit self) {
   var hired = @hand else return
   if not hired.works_in(@season) { return }
 
-  pressed_before = @cellar.pressed.volume
-  @press_as_told(hired.told)
-  hired.totals.pressed += @cellar.pressed.volume - pressed_before
+  @press_as_told(hired.told, edit hired.totals)
+  if hired.told.fill_orders { @fill_open_orders(hired.told.keep, edit hired.totals) }
 
   if @season == hired.works_through() { @journal.note(@season, :hand_term_ended) }
   @hand = hired
 }
 
-fn Loft.press_as_told(edit self, told: Instructions) {
+fn Loft.press_as_told(edit self, told: Instructions, edit totals: Totals) {
   for entry in told.press {
     if not entry.fruits.has(orchard.fruit_of(@season)) { continue }
+    pressed_before = @cellar.pressed.volume
     @fill(entry.into, none, by: :hand) catch reason {
       match reason {
         :barrel_too_full => continue
@@ -25,5 +25,19 @@ fn Loft.press_as_told(edit self, told: Instructions) {
         else => panic("a barrel that he was hired for is still there")
       }
     }
+
+    totals.pressed += @cellar.pressed.volume - pressed_before
+  }
+}
+
+fn Loft.fill_open_orders(edit self, keep: [BottleNumber], edit totals: Totals) {
+  for posted in shop.first_open(@season)..@season + 1 {
+    if not @is_open(posted) { continue }
+    order = shop.order_posted_in(posted)
+    offer = order.best_from(@cellar.rack, keep).sorted()
+    if offer.size < order.bottles { continue }
+    totals.earned += @fill_order(posted, offer, by: :hand) catch _ { panic("these suit the order") }
+    totals.orders_filled += 1
+    totals.bottles_sold += offer.size
   }
 }

@@ -19,6 +19,7 @@ pub type Event =
   | filled_order(customer: Customer, bottles: List<BottleNumber>, coins: Size)
   | bought_barrel(index: BarrelIndex, wood: Wood, coins: Size)
   | hand_pressed(into: BarrelIndex, drops: Drops)
+  | hand_filled_order(customer: Customer, bottles: List<BottleNumber>, coins: Size, fee: Size)
   | hand_term_ended
 
 pub data Record { season: Season, event: Event }
@@ -56,5 +57,10 @@ pub fn Journal.file(edit self, keep: fn(Size, Record)) {
 }
 
 pub fn Journal.keep_labels(edit self, take sold: List<Bottle>) { @sold_labels.append(sold) }
+
+// Returns none if that bottle's label has been filed, or it hasn't been sold.
+pub fn Journal.unfiled_label(self, number: Size) -> read Bottle? {
+  @sold_labels.first_where(label => label.number == number)
+}
 
 pub fn Journal.take_labels(edit self) -> List<Bottle> { replace(edit @sold_labels, []) }

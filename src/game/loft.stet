@@ -6,7 +6,7 @@ import ./blend { Drops, Harvest, drops_per_liter }
 import ./bottle { Bottle, BottleNumber }
 import ./calendar { Calendar, Season }
 import ./cellar { BarrelIndex, BottleCount, Cellar }
-import ./hand { Hand, Instructions, Worker }
+import ./hand { Hand, Instructions, Totals, Worker }
 import ./journal { Journal, Record }
 import ./orchard
 import ./refusal { Refusal }
@@ -249,8 +249,13 @@ pub fn Loft.is_open(self, posted: Season) -> Bool {
   shop.first_open(@season) <= posted <= @season and not @filled_orders.has(posted)
 }
 
-// Returns what the bottles earned.
-pub fn Loft.fill_order(edit self, posted: Season, numbers: [BottleNumber]) -> Size {
+// Returns what the bottles earned for the player.
+pub fn Loft.fill_order(
+  edit self,
+  posted: Season,
+  numbers: [BottleNumber],
+  by: Worker = :player,
+) -> Size {
   // No bottle leaves the rack for this order if any part of it is under the minimum age.
   claim if shop.order_posted_in(posted).demand.min_years is some(years) {
     every racked in old @cellar.rack {
@@ -276,7 +281,11 @@ pub fn Loft.fill_order(edit self, posted: Season, numbers: [BottleNumber]) -> Si
   }
 
   claim if succeeds { is_sale(old self, self, numbers, result) }
-  claim if succeeds { result >= wanted.demand.price() * wanted.bottles }
+  spec listed = wanted.demand.price() * wanted.bottles
+  claim if succeeds {
+    result >= if by is :hand { listed - listed / 10 } else { listed }
+  }
+
   claim if fails { identical(self, old self) }
 
   if posted > @season { fail Refusal.no_such_order }
@@ -288,12 +297,18 @@ pub fn Loft.fill_order(edit self, posted: Season, numbers: [BottleNumber]) -> Si
     if order.demand.refusal(offered) is some(reason) { fail reason }
   }
 
-  earned = bottles.sum(offered => order.pays_for(offered))
+  paid = bottles.sum(offered => order.pays_for(offered))
+  fee = by.fee_on(paid)
+  earned = paid - fee
   @cellar.sell(numbers)
   @coins += earned
   @filled_orders.retain(earlier => earlier >= shop.first_open(@season))
   @filled_orders.push(posted)
-  @journal.note(@season, :filled_order(order.customer, numbers, earned))
+  @journal.note(@season, match by {
+    :player => :filled_order(order.customer, numbers, paid)
+    :hand => :hand_filled_order(order.customer, numbers, paid, fee)
+  })
+
   @journal.keep_labels(bottles)
   earned
 }

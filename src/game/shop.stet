@@ -83,11 +83,10 @@ pub fn ShopOrder.pays_for(self, offered: Bottle) -> Int {
 }
 
 // The bottles that would earn the most, up to as many as the order is for.
-pub fn ShopOrder.best_from(self, rack: [Bottle]) -> List<BottleNumber> {
-  suitable = rack.filter_map(racked => if @demand.refusal(racked) is none {
+pub fn ShopOrder.best_from(self, rack: [Bottle], keep: [BottleNumber] = []) -> List<BottleNumber> {
+  suitable = rack.filter_map(racked => {
+    if keep.has(racked.number) or @demand.refusal(racked) is not none { return none }
     some((-@pays_for(racked), racked.number))
-  } else {
-    none
   })
 
   suitable.sorted().first_items(@bottles).map(((_, number)) => number)
