@@ -997,3 +997,70 @@ test "a hand skips an order that needs a kept bottle, which its player may still
     expect totals_of_hand(ann) == ["0.00", "0", "0", "0"]
   })
 }
+
+test "a hand takes the youngest bottles to market, until the rack is down to its limit"
+    with scenarios {
+  with_server(() => {
+    ann = sign_up("ann")
+    _ = ann.post("/barrels/4/fill", `{}`)
+    for (barrel, count) in [(4, 2), (3, 3), (1, 2)] { bottle_from(ann, barrel, count) }
+    hire(ann, `{"seasons":1,"rack_limit":4,"keep":[2]}`)
+    move_clock(1h)
+    expect records_of_hand(ann)[0]
+      == "summer 7: The cellar hand sold bottles 1, 4, 5 at the market for 4 coins."
+    expect ann.get("/loft").int_at("coins") == 4 and rack_of(ann) == [2, 3, 6, 7]
+
+    // With more kept than the limit, he sells all that he may, and then makes no empty trips.
+    hire(ann, `{"seasons":2,"rack_limit":0,"keep":[7,2,3]}`)
+    move_clock(2h)
+    expect records_of_hand(ann)[2..] == [
+      "autumn 7: The cellar hand sold bottle 6 at the market for 2 coins.",
+      "winter 7: The cellar hand's term ended.",
+    ]
+
+    expect rack_of(ann) == [2, 3, 7] and totals_of_hand(ann) == ["0.00", "0", "1", "2"]
+  })
+}
+
+fn all_round_hand(seasons: Int) -> Text {
+  `{"press":[{"barrel":4,"fruits":["strawberry","cherry","apple","quince"]}],`
+    + `"fill_orders":true,"rack_limit":150,"seasons":`
+    + "{seasons}}"
+}
+
+type Habit = stays_away | looks_in | hires_again
+
+test "a hand keeps the first game going for a week, however often his player checks in"
+    with scenarios {
+  set_time_limit(120s)
+  habit = each(Habit.all)
+  with_server(() => {
+    ann = sign_up("ann")
+    bottle_from(ann, 1, 2)
+    _ = ann.post("/shop/21/fill", `{"bottles":[1,2]}`)
+    _ = ann.post("/barrels/4/fill", `{}`)
+    _ = ann.post("/standing-orders", `{"barrels":[1,2,3,4],"bottles":8,"every_seasons":4}`)
+    hire(ann, all_round_hand(168))
+    for left in reverse 0..168 {
+      move_clock(1h)
+      if habit is :looks_in { expect ann.get("/loft").status() == 200 }
+      if habit is :hires_again and left > 0 { hire(ann, all_round_hand(left)) }
+      if habit is not :stays_away and left == 84 {
+        kill()
+        start([])
+      }
+    }
+
+    shown = ann.get("/loft")
+    expect [0, 1, 2, 3].all(at => shown.json_at("barrels.{at}.ml") == "30000.00")
+    expect shown.int_at("coins") == 6853 and shown.int_at("bottles_on_rack") == 139
+    expect record_count(ann) == 556
+    totals = totals_of_hand(ann)
+    expect habit is :hires_again or totals == ["153564.45", "48", "197", "6793"]
+
+    move_clock(8h)
+    later = ann.get("/loft")
+    expect later.int_at("coins") == 6853 and totals_of_hand(ann) == totals
+    expect later.int_at("bottles_on_rack") == 155 and later.json_at("barrels.3.ml") == "22917.05"
+  })
+}

@@ -1,6 +1,6 @@
 // The books: where each harvest has gone.
 import json { Json }
-import server/http { Request, SignedIn }
+import server/http { Request, Response, SignedIn }
 import server/verbs { Verbs }
 import /src/game/blend { Harvest }
 import /src/game/cellar { Cellar }
@@ -32,7 +32,7 @@ fn account(books: Cellar, harvest: Harvest) -> AccountView {
   }
 }
 
-fn list_harvests(caller: SignedIn<Text>, request: Request, wanted: Paging) -> AccountsView {
+fn list_harvests(caller: SignedIn<Text>, request: Request, wanted: Paging) -> Response {
   visit.look(caller, request, loft => {
     page = wanted.pick(loft.cellar.pressed.parts.keys())
     AccountsView {

@@ -42,7 +42,7 @@ fn fill_bottles(
   })
 }
 
-fn list_rack(caller: SignedIn<Text>, request: Request, wanted: Paging) -> LabelsView {
+fn list_rack(caller: SignedIn<Text>, request: Request, wanted: Paging) -> Response {
   visit.look(caller, request, loft => {
     page = wanted.pick(loft.cellar.rack.map(racked => Size(racked.number)))
     labels = page.numbers.filter_map(number => label(try loft.cellar.racked(number)))
@@ -51,7 +51,7 @@ fn list_rack(caller: SignedIn<Text>, request: Request, wanted: Paging) -> Labels
 }
 
 // A label can still be read after its bottle has been sold.
-fn show_label(caller: SignedIn<Text>, request: Request, number: BottleNumber) -> LabelView {
+fn show_label(caller: SignedIn<Text>, request: Request, number: BottleNumber) -> Response {
   visit.look_up(caller, request, (player, state, now) => {
     if player.sold_bottle(state, number) is some(sold) { return label(sold) }
     loft = player.loft(state, now)

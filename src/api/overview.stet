@@ -1,6 +1,6 @@
 // The loft at a glance.
 import json { Json }
-import server/http { Request, SignedIn }
+import server/http { Request, Response, SignedIn }
 import server/verbs { Verbs }
 import ./barrels { BarrelView }
 import ./hiring { HandView }
@@ -23,7 +23,7 @@ data LoftView is Json {
   barrels: List<BarrelView>,
 }
 
-fn show_loft(caller: SignedIn<Text>, request: Request) -> LoftView {
+fn show_loft(caller: SignedIn<Text>, request: Request) -> Response {
   visit.look(caller, request, loft => LoftView {
     date: views.date(loft.season),
     next_season_at: loft.calendar.end_of(loft.season),

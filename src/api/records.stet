@@ -1,6 +1,6 @@
 // The cellar records, as a player reads them.
 import json { Json }
-import server/http { Request, SignedIn }
+import server/http { Request, Response, SignedIn }
 import server/verbs { Verbs }
 import /src/game/blend { Drops }
 import /src/game/bottle { BottleNumber }
@@ -17,7 +17,7 @@ pub fn add_routes(edit router: http.Router<Text>) { router.read("GET /records", 
 data RecordView is Json { number: Size, date: DateView, text: Text }
 data RecordsView is Json { records: List<RecordView>, next: Size? }
 
-fn list_records(caller: SignedIn<Text>, request: Request, wanted: Paging) -> RecordsView {
+fn list_records(caller: SignedIn<Text>, request: Request, wanted: Paging) -> Response {
   visit.look_up(caller, request, (player, state, now) => {
     loft = player.loft(state, now)
     page = wanted.count_down_from(loft.journal.count())
@@ -66,6 +66,8 @@ fn describe(record: Record) -> Text {
     :hand_pressed(into, drops) => "The cellar hand pressed {pressing(into, drops, record.season)}."
     :hand_filled_order(customer, bottles, coins, fee) =>
       "The cellar hand sold {sale(bottles, "to {customer.title}", coins)}, and kept {fee}."
+    :hand_sold_at_market(bottles, coins) =>
+      "The cellar hand sold {sale(bottles, "at the market", coins)}."
     :hand_term_ended => "The cellar hand's term ended."
   }
 }

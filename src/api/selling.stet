@@ -58,7 +58,7 @@ fn view(loft: Loft, order: ShopOrder) -> OrderView {
   }
 }
 
-fn list_orders(caller: SignedIn<Text>, request: Request) -> ShopView {
+fn list_orders(caller: SignedIn<Text>, request: Request) -> Response {
   visit.look(caller, request, loft => {
     var orders = List<OrderView>()
     for posted in reverse shop.first_open(loft.season)..loft.season + 1 {

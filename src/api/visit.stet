@@ -1,5 +1,6 @@
 // How a route gets at the caller's loft.
 import error
+import json { Json }
 import server/http { Request, Response, SignedIn }
 import server/marks
 import server/slots
@@ -9,22 +10,25 @@ import /src/game/refusal { Refusal }
 import /src/state { State, database }
 
 // Shows the loft as it stands now. Looking saves nothing.
-pub fn look<T: Copy + Owned>(
+pub fn look<T: Json + Owned>(
   caller: SignedIn<Text>,
   request: Request,
   show: pure fn(Loft) -> T,
-) -> T {
+) -> Response {
   look_up(caller, request, (player, state, now) => show(player.loft(state, now)))
 }
 
 // Like `look`, for a page that also needs the player's stored history.
-pub fn look_up<T: Copy + Owned>(
+pub fn look_up<T: Json + Owned>(
   caller: SignedIn<Text>,
   request: Request,
   find: pure fn(Player, State, Moment) -> T fails error.Error allowing marks.Rows,
-) -> T {
+) -> Response {
   now = in_turn(caller, () => Clock.now())
-  database.read(request, state => find(access.viewer_for(caller), state, now))
+
+  // Only a read may run past the limit on CPU time, so the JSON is written inside it. Otherwise an
+  // absence that took nearly all of that time to play out would leave none for the reply.
+  database.read(request, state => http.json_of(200, find(access.viewer_for(caller), state, now)))
 }
 
 // Makes a move in the loft as it stands now, and saves it unless the game refuses it.

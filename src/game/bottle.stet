@@ -13,6 +13,11 @@ pub data Bottle { number: BottleNumber, barrel_index: Size, bottled: Season, vin
 
 pub fn Bottle.drops_of(self, harvest: Harvest) -> Drops { @vinegar.blend.drops_of(harvest) }
 
+// How many seasons its youngest part spent in wood.
+pub fn Bottle.youngest_age(self) -> Int {
+  @bottled - (@vinegar.blend.youngest() else panic("a bottle isn't empty"))
+}
+
 // The market takes anything, but pays nothing for what averages under a year, or bottling fresh
 // juice would be the way to win.
 pub fn Bottle.market_price(self) -> Size {

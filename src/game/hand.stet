@@ -1,6 +1,6 @@
 // The cellar hand, who keeps a loft going while its player is away.
 import ./blend { Drops }
-import ./bottle { BottleNumber }
+import ./bottle { Bottle, BottleNumber }
 import ./calendar { Season }
 import ./cellar { BarrelIndex, rack_size }
 import ./orchard { Fruit }
@@ -28,6 +28,18 @@ pub data Instructions {
   fill_orders: Bool = false,
   rack_limit: RackLimit? = none,
   keep: List<BottleNumber> = [],
+}
+
+// The bottles to sell at the market, to get the rack as near to its limit as he may.
+pub fn Instructions.surplus_on(self, rack: [Bottle]) -> List<BottleNumber> {
+  limit = @rack_limit else return []
+  if rack.size <= limit { return [] }
+  for_sale = rack.filter_map(racked => {
+    if @keep.has(racked.number) { return none }
+    some((racked.youngest_age(), -racked.number))
+  })
+
+  for_sale.sorted().first_items(rack.size - limit).map(((_, rank)) => BottleNumber(-rank)).sorted()
 }
 
 // What he's done since he was hired. `earned` is the player's share.

@@ -9,6 +9,7 @@ fn Loft.let_hand_work(edit self) {
 
   @press_as_told(hired.told, edit hired.totals)
   if hired.told.fill_orders { @fill_open_orders(hired.told.keep, edit hired.totals) }
+  @sell_surplus(hired.told, edit hired.totals)
 
   if @season == hired.works_through() { @journal.note(@season, :hand_term_ended) }
   @hand = hired
@@ -40,4 +41,11 @@ fn Loft.fill_open_orders(edit self, keep: [BottleNumber], edit totals: Totals) {
     totals.orders_filled += 1
     totals.bottles_sold += offer.size
   }
+}
+
+fn Loft.sell_surplus(edit self, told: Instructions, edit totals: Totals) {
+  surplus = told.surplus_on(@cellar.rack)
+  if surplus.is_empty() { return }
+  totals.earned += @sell_at_market(surplus, by: :hand) catch _ { panic("these are on the rack") }
+  totals.bottles_sold += surplus.size
 }

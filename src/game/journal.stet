@@ -20,6 +20,7 @@ pub type Event =
   | bought_barrel(index: BarrelIndex, wood: Wood, coins: Size)
   | hand_pressed(into: BarrelIndex, drops: Drops)
   | hand_filled_order(customer: Customer, bottles: List<BottleNumber>, coins: Size, fee: Size)
+  | hand_sold_at_market(bottles: List<BottleNumber>, coins: Size)
   | hand_term_ended
 
 pub data Record { season: Season, event: Event }

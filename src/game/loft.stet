@@ -230,7 +230,7 @@ pub fn Loft.dismiss_hand(edit self) {
 }
 
 // Returns what the bottles earned.
-pub fn Loft.sell_at_market(edit self, numbers: [BottleNumber]) -> Size {
+pub fn Loft.sell_at_market(edit self, numbers: [BottleNumber], by: Worker = :player) -> Size {
   claim succeeds == (old @cellar).has_on_rack(numbers)
   claim if succeeds { is_sale(old self, self, numbers, result) }
   claim if fails { identical(self, old self) }
@@ -239,7 +239,11 @@ pub fn Loft.sell_at_market(edit self, numbers: [BottleNumber]) -> Size {
   earned = bottles.sum(offered => offered.market_price())
   @cellar.sell(numbers)
   @coins += earned
-  @journal.note(@season, :sold_at_market(numbers, earned))
+  @journal.note(@season, match by {
+    :player => :sold_at_market(numbers, earned)
+    :hand => :hand_sold_at_market(numbers, earned)
+  })
+
   @journal.keep_labels(bottles)
   earned
 }
