@@ -8,6 +8,7 @@ import server/scenarios {
   move_clock, power_loss, set_disk_fault, start, stored_rows, wait,
 }
 import server/two_worlds
+import ./api/hiring { PressingView }
 
 fn with_server(scenario: fn()) { scenarios.run(main, scenario) }
 
@@ -207,6 +208,8 @@ type Move =
   | serve_customers
   | sell_newest
   | cancel_order
+  | hire(seasons: Few, InheritedBarrel, fill_orders: Bool, rack_limit: Few?)
+  | dismiss
 
 // The player is gone for some multiple of 20 minutes, and then may check in.
 data Absence { length: u8, loses_power: Bool }
@@ -244,6 +247,18 @@ fn make_move(player: TestClient, move: Move) -> List<Text> {
       if shown.int_at("standing_orders.size") == 0 { return [] }
       ["{player.delete("/standing-orders/{shown.int_at("standing_orders.0.number")}").status()}"]
     }
+    :hire(seasons, number, fill_orders, rack_limit) => {
+      told = json.object()
+        .put("seasons", seasons * seasons * seasons)
+        .put("press", [PressingView { barrel: number, fruits: [:cherry, :quince] }])
+        .put("fill_orders", fill_orders)
+        .put("rack_limit", rack_limit)
+        .put("keep", rack_of(player).first_items(1))
+      hired = player.post("/hand", told.finish())
+      expect hired.status() == 201
+      [hired.body]
+    }
+    :dismiss => [player.delete("/hand").body]
   }
 }
 
@@ -275,6 +290,7 @@ fn play_game(opening: Move, game: Game, checks_in: Bool) -> List<Text> {
 
     shown = ann.get("/loft")
     for field in ["date", "coins", "barrels"] { told.push(shown.json_at(field)) }
+    if shown.contains("works_through") { told.push(shown.json_at("hand")) }
     for path in ["/bottles?limit=200", "/bottles/1", "/harvests", "/records?limit=200", "/shop"] {
       told.push(ann.get(path).body)
     }
@@ -717,6 +733,7 @@ test "no page shows a new season that a move from the last one then rewrites" wi
     ("POST", "/market", `{"bottles":[101]}`),
     ("POST", "/standing-orders", `{"barrels":[2],"bottles":1,"every_seasons":1}`),
     ("DELETE", "/standing-orders/1", ""),
+    ("POST", "/hand", `{"seasons":1,"fill_orders":true,"rack_limit":0}`),
   )
 
   with_server(() => {
@@ -1062,5 +1079,29 @@ test "a hand keeps the first game going for a week, however often his player che
     later = ann.get("/loft")
     expect later.int_at("coins") == 6853 and totals_of_hand(ann) == totals
     expect later.int_at("bottles_on_rack") == 155 and later.json_at("barrels.3.ml") == "22917.05"
+  })
+}
+
+test "whatever fails, a hand's sales are made once, however his player's next moves race"
+    with scenarios {
+  with_server(() => {
+    ann = sign_up("ann")
+    bottle_from(ann, 1, 20)
+    hire(ann, `{"seasons":100,"fill_orders":true,"rack_limit":2,"keep":[20]}`)
+    move_clock(70h)  // This is long enough that a stage is saved before a move.
+    paths = ["/records?limit=200", "/bottles", "/bottles/11", "/harvests", "/shop"]
+    shown = paths.map(path => ann.get(path).body)
+    coins = ann.get("/loft").int_at("coins")
+    (offered, _, _) = simulate(
+      () => tasks.all(
+        () => ann.post("/market", `{"bottles":[11]}`),
+        () => ann.delete("/hand"),
+        () => ann.post("/hand", `{"seasons":1}`),
+      )
+    )
+
+    expect offered.end is not :status(200)
+    expect paths.map(path => ann.get(path).body) == shown
+    expect ann.get("/loft").int_at("coins") == coins and rack_of(ann).has(20)
   })
 }

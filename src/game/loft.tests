@@ -1,6 +1,10 @@
 import random
 import ./barrel { Barrel }
 import ./blend { Blend }
+import ./hand { Pressing, RackLimit }
+import ./journal { Event }
+import ./orchard { Fruit }
+import ./shop { Demand }
 
 fn new_loft() -> Loft { Loft.inherited(Calendar(Moment.epoch(), 3600)) }
 
@@ -110,6 +114,8 @@ fn Loft.everything_poured_together(self) -> Blend {
 fn Loft.coins_by_the_records(self) -> Int {
   @journal.unfiled.sum(record => match record.event {
     :sold_at_market(_, coins) | :filled_order(_, _, coins) => Int(coins)
+    :hand_sold_at_market(_, coins) => Int(coins)
+    :hand_filled_order(_, _, coins, fee) => coins - fee
     :bought_barrel(_, _, coins) => -coins
     else => 0
   })
@@ -187,5 +193,184 @@ test "in any game, standing orders bottle from the oldest and refill from the ne
     }
 
     loft.make(move, edit served) catch _ {}
+  }
+}
+
+// The hand as NOTES.md describes him. He shares no code with hand.stet or hand_work.stet, and
+// judges bottles for himself.
+type PlainHand {
+  told: Instructions,
+  turns_left: Int,
+  totals: Totals = Totals {},
+  events: List<Event> = [],
+}
+
+fn PlainHand.take_turn(edit self, edit stock: Cellar, edit served: Set<Season>, season: Season) {
+  @events = []
+  if @turns_left == 0 { return }
+  @press(edit stock, season)
+  for posted in season - 23..=season {
+    if @told.fill_orders and not served.has(posted) and @serve(edit stock, posted) {
+      served.add(posted)
+    }
+  }
+
+  @go_to_market(edit stock)
+  @turns_left -= 1
+  if @turns_left == 0 { @events.push(:hand_term_ended) }
+}
+
+fn PlainHand.press(edit self, edit stock: Cellar, season: Season) {
+  var left = orchard.crop(season)
+  for entry in copy @told.press {
+    drops = min(left, 600_000 - stock.barrels[entry.into].volume())
+    if drops == 0 or not entry.fruits.has(Fruit.all[season % 4]) { continue }
+    left -= stock.press(entry.into, season, drops)
+    @totals.pressed += drops
+    @events.push(:hand_pressed(entry.into, drops))
+  }
+}
+
+fn plain_age(racked: Bottle) -> Int {
+  var youngest = racked.bottled
+  for harvest, _ in racked.vinegar.blend.parts {
+    youngest = min(youngest, racked.bottled - harvest)
+  }
+
+  youngest
+}
+
+fn plain_suits(demand: Demand, racked: Bottle) -> Bool {
+  var of_fruit = 0
+  for harvest, drops in racked.vinegar.blend.parts {
+    if demand.share?.fruit == Fruit.all[harvest % 4] { of_fruit += drops }
+  }
+
+  sharpness = orchard.sharpness(racked.vinegar.blend, racked.bottled)
+  plain_age(racked) >= 4 * (demand.min_years else 0)
+    and of_fruit >= 50 * (demand.share?.min_percent else 0)
+    and (demand.sharpness is not some(range) or range.low <= sharpness <= range.high)
+}
+
+// Returns whether he filled the order.
+fn PlainHand.serve(edit self, edit stock: Cellar, posted: Season) -> Bool {
+  order = shop.order_posted_in(posted)
+  var offer = stock.rack.filter(
+    racked => not @told.keep.has(racked.number) and plain_suits(order.demand, racked)
+  )
+
+  if offer.size < order.bottles { return false }
+  offer.sort_by(racked => -order.pays_for(racked))
+  offer.truncate(order.bottles)
+  paid = offer.sum(racked => order.pays_for(racked))
+  numbers = offer.map(racked => racked.number).sorted()
+  stock.sell(numbers)
+  @totals.orders_filled += 1
+  @totals.bottles_sold += numbers.size
+  @totals.earned += paid - paid / 10
+  @events.push(:hand_filled_order(order.customer, numbers, paid, paid / 10))
+  true
+}
+
+fn PlainHand.go_to_market(edit self, edit stock: Cellar) {
+  var numbers = List<BottleNumber>(), paid = 0
+  while @told.rack_limit is some(limit) and stock.rack.size - numbers.size > limit {
+    var first: Int? = none
+    for at, racked in stock.rack {
+      if @told.keep.has(racked.number) or numbers.has(racked.number) { continue }
+      if first is not some(best) or plain_age(racked) <= plain_age(stock.rack[best]) { first = at }
+    }
+
+    chosen = stock.rack[first else break]
+    numbers.push(chosen.number)
+    paid += chosen.market_price()
+  }
+
+  if numbers.is_empty() { return }
+  stock.sell(numbers)
+  @totals.bottles_sold += numbers.size
+  @totals.earned += paid
+  @events.push(:hand_sold_at_market(numbers.sorted(), paid))
+}
+
+// Each barrel gets the fruits whose bits are set in its byte, and every `keep_each`th bottle is
+// kept.
+data Hiring {
+  seasons: Few,
+  listing: u8,
+  fruits: [u8; 4],
+  fill_orders: Bool,
+  rack_limit: RackLimit?,
+  keep_each: Few,
+}
+
+fn Hiring.instructions(self, rack: [Bottle]) -> Instructions {
+  Instructions {
+    seasons: 3 * @seasons - 2,
+    press: shuffled_row(0, 4, @listing).filter_map(into => {
+      fruits = Fruit.all.filter(fruit => ((@fruits[into] >> Int(fruit)) & 1) == 1)
+      if fruits.is_empty() { none } else { Pressing { into, fruits } }
+    }),
+    fill_orders: @fill_orders,
+    rack_limit: @rack_limit,
+    keep: rack.map(racked => racked.number).filter(number => number % @keep_each == 0),
+  }
+}
+
+type Step = play(Move) | hire(Hiring) | dismiss | empty_barrels
+
+fn is_by_hand(event: Event) -> Bool {
+  event is :hand_pressed(_, _)
+    | :hand_filled_order(_, _, _, _)
+    | :hand_sold_at_market(_, _)
+    | :hand_term_ended
+}
+
+// Bottles and sells all that it can, so that the last drops soon evaporate.
+fn Loft.empty_barrels(edit self) {
+  for index in 0..@cellar.barrels.size {
+    _ = @sell_at_market(@cellar.rack.map(racked => racked.number))
+    count = @cellar.barrels[index].volume() / 5000
+    if count > 0 { @fill_bottles(index, count) }
+  }
+}
+
+test "in any game, the hand does just what he's told, and the drops and the coins add up" (
+  stocked: [Few; 3],
+  bottles: Few,
+  interval: Few,
+  first: Hiring,
+  steps: List<Step>,
+) {
+  var loft = new_loft(), hours = 0, served = Set<Season>(), plain: PlainHand? = none
+  for index, count in stocked { loft.fill_bottles(index, count) }
+  _ = loft.leave_standing_order([0, 1, 3], bottles, interval)
+  for step in [Step.hire(first)] + steps {
+    match step {
+      :play(move) => loft.make(move, edit served) catch _ {}
+      :hire(hiring) => {
+        told = hiring.instructions(loft.cellar.rack)
+        _ = loft.hire(told)
+        plain = PlainHand { told, turns_left: told.seasons }
+      }
+      :dismiss => if plain.take() is not none { loft.dismiss_hand() }
+      :empty_barrels => loft.empty_barrels()
+    }
+
+    left_alone = copy loft
+    for _ in 0..if step is :play(:stay_away(away)) { Int(away) } else { 2 } {
+      var expected = loft.plain_next_cellar()
+      if edit plain is some(model) { model.take_turn(edit expected, edit served, loft.season + 1) }
+      recorded = loft.journal.unfiled.size
+      hours += 1
+      loft = loft.at(hour(hours))
+      expect loft.cellar == expected and loft.hand?.totals == plain?.totals
+      expect loft.journal.unfiled[recorded..].map(record => record.event).filter(is_by_hand)
+        == (plain?.events else [])
+    }
+
+    expect left_alone.at(hour(hours)) == loft
+    expect loft.everything_poured_together() == loft.cellar.pressed
+    expect loft.coins_by_the_records() == loft.coins
   }
 }
