@@ -4,9 +4,8 @@ import server/http { Request, Response, SignedIn }
 import server/verbs { Verbs }
 import /src/game/bottle { BottleNumber }
 import /src/game/cellar { rack_size }
-import /src/game/loft { Loft }
 import /src/game/orchard { Fruit }
-import /src/game/shop { ShopOrder }
+import /src/game/shop { ShopOrder, Tasting }
 import /src/game/wood { Note }
 import ./views { DateView, Percent }
 import ./visit
@@ -38,7 +37,7 @@ data OrderView is Json {
 
 data ShopView is Json { orders: List<OrderView> }
 
-fn view(loft: Loft, order: ShopOrder) -> OrderView {
+fn view(order: ShopOrder, rack: [Tasting]) -> OrderView {
   demand = order.demand
   OrderView {
     number: order.posted,
@@ -54,15 +53,16 @@ fn view(loft: Loft, order: ShopOrder) -> OrderView {
     coins_per_bottle: demand.price(),
     tips_for: order.customer.favorite.note,
     open_through: views.date(order.posted + shop.seasons_open - 1),
-    suitable_bottles: order.best_from(loft.cellar.rack),
+    suitable_bottles: order.best_from(rack),
   }
 }
 
 fn list_orders(caller: SignedIn<Text>, request: Request) -> Response {
   visit.look(caller, request, loft => {
+    rack = loft.cellar.rack.map(shop.taste)
     var orders = List<OrderView>()
     for posted in reverse shop.first_open(loft.season)..loft.season + 1 {
-      if loft.is_open(posted) { orders.push(view(loft, shop.order_posted_in(posted))) }
+      if loft.is_open(posted) { orders.push(view(shop.order_posted_in(posted), rack)) }
     }
 
     ShopView { orders }

@@ -44,7 +44,8 @@ pub data VinegarView is Json {
 pub fn vinegar(sample: Vinegar, season: Season) -> VinegarView {
   mixture = sample.blend
   youngest = mixture.youngest() else panic("there's no vinegar to describe")
-  fruits = Fruit.all.map(fruit => (fruit, orchard.drops_of_fruit(mixture, fruit)))
+  by_fruit = orchard.drops_by_fruit(mixture)
+  fruits = Fruit.all.map(fruit => (fruit, by_fruit[Int(fruit)]))
   VinegarView {
     youngest_years: years(season - youngest),
     average_years: Years.units(mixture.average(picked => years(season - picked).units)),

@@ -39,12 +39,17 @@ pub fn Blend.youngest(self) -> Harvest? {
     @parts.has(latest) and every harvest, _ in @parts { harvest <= latest }
   }
 
-  @parts.keys().max()
+  if @parts.is_empty() { return none }
+  var latest: Harvest = 0
+  for harvest, _ in @parts { latest = max(latest, harvest) }
+  latest
 }
 
 // Adds up what `per_drop` gives for each drop's harvest.
 pub fn Blend.total(self, per_drop: fn(Harvest) -> Int) -> Int {
-  @parts.entry_list().sum(part => part.value * per_drop(part.key))
+  var sum = 0
+  for harvest, drops in @parts { sum += drops * per_drop(harvest) }
+  sum
 }
 
 // The average of `per_drop` by volume, rounded down.

@@ -32,14 +32,19 @@ fn Loft.press_as_told(edit self, told: Instructions, edit totals: Totals) {
 }
 
 fn Loft.fill_open_orders(edit self, keep: [BottleNumber], edit totals: Totals) {
+  var for_sale = @cellar.rack.filter_map(racked => {
+    if keep.has(racked.number) { none } else { some(shop.taste(racked)) }
+  })
+
   for posted in shop.first_open(@season)..@season + 1 {
     if not @is_open(posted) { continue }
     order = shop.order_posted_in(posted)
-    offer = order.best_from(@cellar.rack, keep).sorted()
+    offer = order.best_from(for_sale).sorted()
     if offer.size < order.bottles { continue }
     totals.earned += @fill_order(posted, offer, by: :hand) catch _ { panic("these suit the order") }
     totals.orders_filled += 1
     totals.bottles_sold += offer.size
+    for_sale.retain(tasted => not offer.has(tasted.number))
   }
 }
 

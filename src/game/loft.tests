@@ -90,9 +90,8 @@ fn Loft.make(edit self, move: Move, edit served: Set<Season>) {
       _ = @leave_standing_order(shuffled_row(first, more + 1, listing), bottles, interval)
     :cancel_order(number) => @cancel_standing_order(number)
     :serve_customers => for posted in shop.first_open(@season)..@season + 1 {
-      _ = @fill_order(posted, shop.order_posted_in(posted).best_from(@cellar.rack)) catch _ {
-        continue
-      }
+      offer = shop.order_posted_in(posted).best_from(@cellar.rack.map(shop.taste))
+      _ = @fill_order(posted, offer) catch _ { continue }
 
       expect not served.has(posted)
       served.add(posted)

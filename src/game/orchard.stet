@@ -40,6 +40,9 @@ pub fn sharpness(vinegar: Blend, season: Season) -> Sharpness {
   vinegar.average(harvest => fruit_of(harvest).sharpness_at(season - harvest))
 }
 
-pub fn drops_of_fruit(vinegar: Blend, fruit: Fruit) -> Int {
-  vinegar.total(harvest => if fruit_of(harvest) == fruit { 1 } else { 0 })
+// In the order of `Fruit.all`.
+pub fn drops_by_fruit(vinegar: Blend) -> [Int; 4] {
+  var totals = [0; 4]
+  for harvest, drops in vinegar.parts { totals[Int(fruit_of(harvest))] += drops }
+  totals
 }

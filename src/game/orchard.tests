@@ -7,7 +7,7 @@ test "a blend's sharpness and fruit go by volume" {
   var mixed = Blend.of(2, 3000)    // Apple, at 6.00 by season 14.
   mixed.mix_in(Blend.of(8, 1000))  // Strawberry, at 4.16.
   expect sharpness(mixed, 14) == 554
-  expect Fruit.all.map(fruit => drops_of_fruit(mixed, fruit)) == [1000, 0, 3000, 0]
+  expect drops_by_fruit(mixed) == [1000, 0, 3000, 0]
 }
 
 test "crops vary from 20 to 45 liters" {

@@ -1,11 +1,12 @@
 // The farm shop's orders, and which bottles meet them. One order is posted each season. It follows
 // from the season alone, so it isn't stored, and looking again never brings a better one.
 import random
+import ./barrel { Vinegar }
 import ./bottle { Bottle, BottleNumber }
 import ./calendar { Season, seasons_per_year }
 import ./orchard { Fruit, Sharpness }
 import ./refusal { Refusal }
-import ./wood { Wood }
+import ./wood { Flavor, Wood }
 
 pub table Customer | title: Str          | favorite: Wood {
   innkeeper        | "the innkeeper"     | :oak
@@ -20,6 +21,27 @@ pub table Customer | title: Str          | favorite: Wood {
 
 pub data FruitShare { fruit: Fruit, min_percent: Int }
 pub data SharpnessRange { low: Sharpness, high: Sharpness }
+
+// All that an order asks about a bottle. A blend can have thousands of harvests, so this is worked
+// out once for the whole board, and not for each order.
+pub data Tasting {
+  number: BottleNumber,
+  youngest_age: Int,
+  drops_by_fruit: [Int; 4],
+  sharpness: Sharpness,
+  flavor: Flavor,
+}
+
+pub fn taste(offered: Bottle) -> Tasting {
+  Vinegar { blend: mixture, flavor } = offered.vinegar
+  Tasting {
+    number: offered.number,
+    youngest_age: offered.youngest_age(),
+    drops_by_fruit: orchard.drops_by_fruit(mixture),
+    sharpness: orchard.sharpness(mixture, offered.bottled),
+    flavor,
+  }
+}
 
 pub data Demand {
   min_years: Int? = none,
@@ -40,19 +62,22 @@ pub fn Demand.refusal(self, offered: Bottle) -> Refusal? {
       and (@sharpness is not some(range)
         or range.low <= orchard.sharpness(offered.vinegar.blend, offered.bottled) <= range.high))
 
-  mixture = offered.vinegar.blend
-  if @min_years is some(years) and mixture.youngest() is some(youngest) {
-    if offered.bottled - youngest < years * seasons_per_year { return :too_young }
+  @verdict_on(taste(offered))
+}
+
+fn Demand.verdict_on(self, tasted: Tasting) -> Refusal? {
+  if @min_years is some(years) and tasted.youngest_age < years * seasons_per_year {
+    return :too_young
   }
 
   if @share is some(share) {
-    if orchard.drops_of_fruit(mixture, share.fruit) * 100 < share.min_percent * mixture.volume {
+    if tasted.drops_by_fruit[Int(share.fruit)] * 100 < share.min_percent * bottle.bottle_size {
       return :too_little_fruit
     }
   }
 
   range = try @sharpness
-  sharpness = orchard.sharpness(mixture, offered.bottled)
+  sharpness = tasted.sharpness
   if sharpness < range.low { :too_mild } else if sharpness > range.high { :too_sharp } else { none }
 }
 
@@ -78,15 +103,18 @@ pub fn Demand.price(self) -> Int {
 pub data ShopOrder { posted: Season, customer: Customer, bottles: Int, demand: Demand }
 
 // The customer tips 1% for each point of their favorite wood's note.
-pub fn ShopOrder.pays_for(self, offered: Bottle) -> Int {
-  @demand.price() * (100 + offered.vinegar.flavor.points(@customer.favorite)) / 100
+fn ShopOrder.price_with_tip(self, flavor: Flavor) -> Int {
+  @demand.price() * (100 + flavor.points(@customer.favorite)) / 100
 }
 
+pub fn ShopOrder.pays_for(self, offered: Bottle) -> Int { @price_with_tip(offered.vinegar.flavor) }
+
 // The bottles that would earn the most, up to as many as the order is for.
-pub fn ShopOrder.best_from(self, rack: [Bottle], keep: [BottleNumber] = []) -> List<BottleNumber> {
-  suitable = rack.filter_map(racked => {
-    if keep.has(racked.number) or @demand.refusal(racked) is not none { return none }
-    some((-@pays_for(racked), racked.number))
+pub fn ShopOrder.best_from(self, rack: [Tasting]) -> List<BottleNumber> {
+  suitable = rack.filter_map(tasted => if @demand.verdict_on(tasted) is none {
+    some((-@price_with_tip(tasted.flavor), tasted.number))
+  } else {
+    none
   })
 
   suitable.sorted().first_items(@bottles).map(((_, number)) => number)

@@ -1,6 +1,4 @@
-import ./barrel { Vinegar }
 import ./blend { Blend, Drops, Harvest }
-import ./wood { Flavor }
 
 fn bottle_of(parts: [(Harvest, Drops)], bottled: Season) -> Bottle {
   var mixture = Blend.empty()
