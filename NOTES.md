@@ -21,7 +21,8 @@ None.
 ## Other rules
 - The preserver only runs the server, and has no powers in the game.
 - The machine's clock is trusted, and a loft goes back no further than it was last saved. Looking
-  saves nothing. A move saves it, and so does a refused one after more than 64 seasons.
+  saves nothing. A move saves it, and so does a refused one after more than 64 seasons, or fewer
+  while a hand is working.
 - A game begins in the spring of year 7. Its seasons turn from the moment of joining, even while the
   server is down. Ages count whole seasons, however late in one the fruit was pressed.
 - Each season has one fruit, and a crop of 20 to 45 liters that can be pressed only in that season.

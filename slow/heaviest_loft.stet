@@ -1,6 +1,7 @@
 // Checks that the player with the heaviest loft can come back to the built server. Its twelve
-// barrels were topped up every hour for a year, and then left for another. No server can be played
-// for that long, so this plays the game itself, and writes the loft into the server's data.
+// barrels were topped up every hour for a year, and then left for another, with or without a hand.
+// No server can be played for that long, so this plays the game itself, and writes the loft into
+// the server's data.
 import exec
 import json { Json }
 import settings
@@ -10,7 +11,10 @@ import server/saved_state
 import server/saved_state_disk
 import /src/access
 import /src/game/calendar { Calendar }
+import /src/game/hand { Instructions, Pressing, RackLimit }
 import /src/game/loft { Loft }
+import /src/game/orchard { Fruit }
+import /src/game/solera { BottlesPerRun }
 import /src/state { database }
 
 const year = 365 * 24h
@@ -52,6 +56,30 @@ fn heaviest_loft(now: Moment) -> Loft {
   game
 }
 
+// All twelve barrels are in one standing order, which runs every season.
+fn with_one_row(take game: Loft) -> Loft {
+  _ = game.leave_standing_order(List.filled_by(12, index => Size(index)), 1, 1)
+  game
+}
+
+fn with_an_order_each(take game: Loft, bottles: BottlesPerRun) -> Loft {
+  for index in 0..12 { _ = game.leave_standing_order([index], bottles, 1) }
+  game
+}
+
+// He's hired for the longest term, to press all that he can and fill the shop's orders.
+fn with_hand(take game: Loft, rack_limit: RackLimit?, keep_count: Size = 0) -> Loft {
+  _ = game.hire(Instructions {
+    seasons: 400,
+    press: List.filled_by(12, into => Pressing { into, fruits: Fruit.all }),
+    fill_orders: true,
+    rack_limit,
+    keep: game.cellar.rack.first_items(keep_count).map(racked => racked.number),
+  })
+
+  game
+}
+
 fn store_loft(player: Str, game: Loft) {
   opened = saved_state_disk.open(database)
   operator = opened.operator()
@@ -78,6 +106,8 @@ data Login is Json { name: Text, password: Text = "a long password" }
 data Session is Json { id: Text, token: Text }
 data Rack is Json { bottles: List<json.RawJson> }
 data Offer is Json { bottles: List<Int> }
+data Hired is Json { working: Bool, bottles_sold: Int }
+data ShownHand is Json { hand: Hired, bottles_on_rack: Int }
 data Shown is Json { bottles_on_rack: Int, barrels: List<json.RawJson> }
 
 fn join(api: web.Client, name: Str) -> Session {
@@ -102,21 +132,61 @@ fn come_back(api: web.Client, left: Loft) {
   _ = api.post_json<json.RawJson>("/barrels/12/fill", `{}`)
 }
 
+fn read_history(api: web.Client, first_bottle: Int, last_bottle: Int) -> List<json.RawJson> {
+  [
+    api.get_json<json.RawJson>("/bottles/{first_bottle}"),
+    api.get_json<json.RawJson>("/bottles/{last_bottle}"),
+    api.get_json<json.RawJson>("/harvests"),
+    api.get_json<json.RawJson>("/records"),
+  ]
+}
+
+// `left` is the loft as it was when he was hired.
+fn come_back_to_hand(api: web.Client, left: Loft) {
+  began = Clock.monotonic()
+  ShownHand { hand: hired, bottles_on_rack: on_rack } = api.get_json<ShownHand>("/loft")
+  if hired.working or hired.bottles_sold == 0 { panic("the hand didn't work his term") }
+  looked = Clock.monotonic()
+
+  // These are the first bottle that was filled in his term, and the last.
+  first = left.cellar.bottles_made + 1
+  last = left.cellar.bottles_made - 200 + hired.bottles_sold + on_rack
+  shown = read_history(api, first, last)
+  _ = api.get_json<json.RawJson>("/shop")
+
+  moving = Clock.monotonic()
+  _ = api.post_json<json.RawJson>("/hand", `{"seasons":400}`)
+  Log.line("a look took {(looked - began).ms()} ms, and a move {(Clock.monotonic() - moving).ms()}")
+  if read_history(api, first, last) != shown { panic("what was saved isn't what was shown") }
+}
+
 fn main() {
   url = settings.url("URL") else panic("URL isn't set")
   var api = web.Client { site: web.site(url), timeout: 60s }, server = start()
-  players = [join(api, "ann"), join(api, "bo")]
+  players = ["ann", "bo", "cy", "di", "ed", "flo", "gus"].map(name => join(api, name))
   _ = exec.stop(server, :term, 10s)
 
-  // Ann just left. Bo also left all twelve barrels in one standing order, which runs every season.
-  var lofts = List.filled(2, heaviest_loft(Clock.now()))
-  _ = lofts[1].leave_standing_order(List.filled_by(12, index => Size(index)), 1, 1)
+  game = heaviest_loft(Clock.now())
+  lofts: List<Loft> = [
+    game,
+    with_one_row(game),
+    with_hand(with_one_row(game), none),  // These two take the longest to play out.
+    with_hand(with_one_row(game), 199),
+    with_hand(with_an_order_each(game, 10), 0),  // This leaves the most labels.
+    with_hand(with_an_order_each(game, 80), 0),  // This leaves them the fastest.
+    with_hand(with_an_order_each(game, 3), 0, keep_count: 160),  // This keeps each save large.
+  ]
+
   for at, player in players { store_loft(player.id, lofts[at]) }
 
   server = start()
   for at, player in players {
     api.auth = web.bearer_from_secret(copy player.token, url)
-    come_back(api, lofts[at])
+    if lofts[at].hand is none {
+      come_back(api, lofts[at])
+    } else {
+      come_back_to_hand(api, lofts[at])
+    }
   }
 
   _ = exec.stop(server, :term, 10s)

@@ -39,14 +39,20 @@ claim never uses members.remove_account except [accounts.leave]
 
 fn add_routes(edit router: http.Router<Text>) {
   accounts.add_routes(edit router)
-  overview.add_routes(edit router)
-  barrels.add_routes(edit router)
-  books.add_routes(edit router)
-  bottles.add_routes(edit router)
-  records.add_routes(edit router)
-  standing_orders.add_routes(edit router)
-  selling.add_routes(edit router)
-  hiring.add_routes(edit router)
+
+  // A move's stages may take 40 times this in all. The usual 10 s leaves a slow machine too little
+  // for a hand's longest term in the heaviest loft.
+  router.with(http.Options { cpu: 750ms }, group => {
+    overview.add_routes(edit group)
+    barrels.add_routes(edit group)
+    books.add_routes(edit group)
+    bottles.add_routes(edit group)
+    records.add_routes(edit group)
+    standing_orders.add_routes(edit group)
+    selling.add_routes(edit group)
+    hiring.add_routes(edit group)
+  })
+
   almanac.add_routes(edit router)
   router.health("/healthz", () => true)
 }

@@ -54,7 +54,7 @@ fn list_rack(caller: SignedIn<Text>, request: Request, wanted: Paging) -> Respon
 fn show_label(caller: SignedIn<Text>, request: Request, number: BottleNumber) -> Response {
   visit.look_up(caller, request, (player, state, now) => {
     if player.sold_bottle(state, number) is some(sold) { return label(sold) }
-    loft = player.loft(state, now)
+    loft = player.saved_loft(state).shown_at(now, traced: number)
     if loft.journal.unfiled_label(number) is some(sold_by_hand) { return label(sold_by_hand) }
     error.found(loft.cellar.racked(number).map(label))
   })

@@ -19,7 +19,7 @@ data RecordsView is Json { records: List<RecordView>, next: Size? }
 
 fn list_records(caller: SignedIn<Text>, request: Request, wanted: Paging) -> Response {
   visit.look_up(caller, request, (player, state, now) => {
-    loft = player.loft(state, now)
+    loft = player.saved_loft(state).shown_at(now)
     page = wanted.count_down_from(loft.journal.count())
     records = page.numbers.map(number => {
       record = loft.journal.unfiled_record(number) else player.filed_record(state, number)

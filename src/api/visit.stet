@@ -15,7 +15,7 @@ pub fn look<T: Json + Owned>(
   request: Request,
   show: pure fn(Loft) -> T,
 ) -> Response {
-  look_up(caller, request, (player, state, now) => show(player.loft(state, now)))
+  look_up(caller, request, (player, state, now) => show(player.saved_loft(state).shown_at(now)))
 }
 
 // Like `look`, for a page that also needs the player's stored history.

@@ -369,6 +369,11 @@ test "in any game, the hand does just what he's told, and the drops and the coin
     }
 
     expect left_alone.at(hour(hours)) == loft
+    traced = loft.journal.sold_labels.last()?.number else 1
+    shown = left_alone.shown_at(hour(hours), traced)
+    expect Loft { ..shown, journal: loft.journal } == loft
+    expect shown.journal.unfiled == loft.journal.unfiled
+    expect shown.journal.unfiled_label(traced) == loft.journal.unfiled_label(traced)
     expect loft.everything_poured_together() == loft.cellar.pressed
     expect loft.coins_by_the_records() == loft.coins
   }
