@@ -172,8 +172,8 @@ fn main() {
     with_one_row(game),
     with_hand(with_one_row(game), none),  // These two take the longest to play out.
     with_hand(with_one_row(game), 199),
-    with_hand(with_an_order_each(game, 10), 0),  // This leaves the most labels.
-    with_hand(with_an_order_each(game, 80), 0),  // This leaves them the fastest.
+    with_hand(with_an_order_each(game, 10), 0),                  // This leaves the most labels.
+    with_hand(with_an_order_each(game, 80), 0),                  // This leaves them the fastest.
     with_hand(with_an_order_each(game, 3), 0, keep_count: 160),  // This keeps each save large.
   ]
 

@@ -25,6 +25,8 @@ import ./api/selling
 import ./api/standing_orders
 import ./api/visit
 import ./game/calendar
+import ./game/cellar { Cellar }
+import ./game/loft { Loft }
 import ./state { database }
 
 // A stored row can only be read for its owner. That takes this claim and those in access.stet.
@@ -33,6 +35,10 @@ claim never uses private_rows.read_as except [access.viewer_for, access.writer_f
 // No route gets at a loft without waiting for the move before it.
 claim never uses access.viewer_for except [visit.look_up, visit.play]
 claim never uses access.writer_for except [visit.play, accounts.join]
+
+// The hand presses and sells only by the player's own moves, so their claims bind him too.
+claim never uses Cellar.press except [Loft.fill]
+claim never uses Cellar.sell except [Loft.fill_order, Loft.sell_at_market]
 
 // Only leaving removes an account, and `State.rules` keeps a game until its account is gone.
 claim never uses members.remove_account except [accounts.leave]

@@ -41,7 +41,13 @@ pub fn Blend.youngest(self) -> Harvest? {
 
   if @parts.is_empty() { return none }
   var latest: Harvest = 0
-  for harvest, _ in @parts { latest = max(latest, harvest) }
+  for harvest, _ in @parts {
+    invariant @parts.has(latest) or (latest == 0 and every other, _ in @parts { _rest.has(other) })
+    invariant every other, _ in @parts { _rest.has(other) or other <= latest }
+
+    latest = max(latest, harvest)
+  }
+
   latest
 }
 

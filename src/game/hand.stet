@@ -32,6 +32,8 @@ pub data Instructions {
 
 // The bottles to sell at the market, to get the rack as near to its limit as he may.
 pub fn Instructions.surplus_on(self, rack: [Bottle]) -> List<BottleNumber> {
+  claim every number in result { not @keep.has(number) }
+
   limit = @rack_limit else return []
   if rack.size <= limit { return [] }
   for_sale = rack.filter_map(racked => {
@@ -57,4 +59,4 @@ pub fn Hand.works_through(self) -> Season { @hired_in + @told.seasons }
 
 pub fn Hand.works_in(self, season: Season) -> Bool { @hired_in < season <= @works_through() }
 
-pub fn Hand.has_turn_after(self, season: Season) -> Bool { season < @works_through() }
+pub fn Hand.has_turn_after(self, season: Season) -> Bool { season - @hired_in < @told.seasons }

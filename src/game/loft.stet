@@ -1,5 +1,5 @@
 // One player's whole game. Nothing here reads a clock or a disk.
-part hand_work, rules, proofs/checking_in
+part hand_work, rules, proofs/checking_in, proofs/hands_turn
 
 import server/store
 import ./blend { Drops, Harvest, drops_per_liter }
@@ -32,13 +32,21 @@ pub type Loft {
   // in.
   claim every method { @season == old @season }
   claim every method except [fill_bottles] { @cellar.bottles_made == old @cellar.bottles_made }
-  claim every method except [sell_at_market, fill_order] { sells_nothing(old self, self) }
+  claim every method except [
+    sell_at_market,
+    fill_order,
+    let_hand_work,
+    fill_open_orders,
+    sell_surplus,
+  ] { sells_nothing(old self, self) }
 
   // No move matures a barrel, and most can't touch one at all.
   claim every method except [mature] { identical(@cellar.evaporated, old @cellar.evaporated) }
-  claim every method except [mature, fill, fill_bottles, buy_barrel] {
+  claim every method except [mature, fill, fill_bottles, buy_barrel, let_hand_work, press_as_told] {
     identical(@cellar.barrels, old @cellar.barrels)
   }
+
+  claim every method except [hire, dismiss_hand, let_hand_work] { identical(@hand, old @hand) }
 
 pub Loft is store.Row
 pub Loft is Equal
@@ -63,7 +71,7 @@ pub fn Loft.inherited(dates: Calendar) -> Loft {
   var loft = Loft { calendar: dates, season: 0, cellar: Cellar(), journal: Journal() }
   for made_of in inherited_barrels { loft.cellar.add_barrel(made_of) }
   for (season, into, liters) in inherited_pressings {
-    invariant loft.is_fair_start() and loft.standing_orders.is_empty()
+    invariant loft.is_fair_start() and loft.standing_orders.is_empty() and loft.hand is none
     invariant loft.season <= calendar.arrival and identical(loft.calendar, dates)
 
     loft = loft.in_season(season)
@@ -77,6 +85,11 @@ pub fn Loft.inherited(dates: Calendar) -> Loft {
 pub fn Loft.at(take self, now: Moment) -> Loft {
   claim result.season == max(@season, @calendar.season_at(now))
   claim follows_untouched(self, result)
+
+  // Whatever is pressed meanwhile goes into a barrel that its fruit was named for.
+  claim before Cellar.press(_, into, harvest, _) {
+    (old self).hand is some(hired) and is_told_to_press(hired, into, harvest)
+  }
 
   @in_season(@calendar.season_at(now))
 }
@@ -102,7 +115,12 @@ fn Loft.is_at_rest(self) -> Bool { @cellar.is_dry() and not @has_working_hand() 
 // The loft as a page shows it at `now`, which isn't for saving. A hand can sell more labels than a
 // request has memory for, so this drops them all but the one that's `traced`.
 pub fn Loft.shown_at(take self, now: Moment, traced: Size? = none) -> Loft {
+  claim shows_no_move(old self, result)
+
   while @has_working_hand() and @season < @calendar.season_at(now) {
+    invariant shows_no_move(old self, self) and @season >= old @season
+    invariant @cellar.bottles_made >= old @cellar.bottles_made
+
     self = @next_season()
     @journal.keep_labels(@take_labels().filter(label => traced == label.number))
   }
@@ -237,6 +255,12 @@ pub fn Loft.cancel_standing_order(edit self, number: Int) {
 
 // Hires a hand in place of any earlier one. His first turn is the next.
 pub fn Loft.hire(edit self, told: Instructions) -> Hand {
+  claim if succeeds {
+    identical(self, Loft { ..old self, hand: Hand { told, hired_in: old @season } })
+  }
+
+  claim if fails { identical(self, old self) }
+
   barrels = told.press.map(entry => entry.into)
   if barrels.any(index => index >= @cellar.barrels.size) { fail Refusal.no_such_barrel }
   if Set.of(barrels).size < barrels.size { fail Refusal.listed_twice }
@@ -325,6 +349,7 @@ pub fn Loft.fill_order(
   }
 
   paid = bottles.sum(offered => order.pays_for(offered))
+  prove paid >= listed
   fee = by.fee_on(paid)
   earned = paid - fee
   @cellar.sell(numbers)

@@ -40,9 +40,24 @@ pub fn sharpness(vinegar: Blend, season: Season) -> Sharpness {
   vinegar.average(harvest => fruit_of(harvest).sharpness_at(season - harvest))
 }
 
+pub spec fn drops_of_fruit(parts: Map<Harvest, Drops>, fruit: Fruit) -> Int {
+  parts.entry_list().sum(part => if fruit_of(part.key) == fruit { part.value } else { 0 })
+}
+
 // In the order of `Fruit.all`.
 pub fn drops_by_fruit(vinegar: Blend) -> [Int; 4] {
+  claim every fruit: Fruit { result[Int(fruit)] == drops_of_fruit(vinegar.parts, fruit) }
+
   var totals = [0; 4]
-  for harvest, drops in vinegar.parts { totals[Int(fruit_of(harvest))] += drops }
+  for harvest, drops in vinegar.parts {
+    invariant every fruit: Fruit {
+      totals[Int(fruit)]
+          + _rest.entry_list().sum(part => if fruit_of(part.key) == fruit { part.value } else { 0 })
+        == drops_of_fruit(vinegar.parts, fruit)
+    }
+
+    totals[Int(fruit_of(harvest))] += drops
+  }
+
   totals
 }

@@ -20,16 +20,68 @@ pub spec fn follows_untouched(before: Loft, after: Loft) -> Bool {
   follows(before, after) and shows_no_move(before, after) and hands_over(before, after, [])
 }
 
-// While the player makes no move, nothing is pressed or sold, and bottles are filled only by
-// standing orders as seasons turn.
+// While the player makes no move, nothing is pressed or sold except by their hand, and bottles are
+// filled only by standing orders as seasons turn.
 pub spec fn shows_no_move(before: Loft, after: Loft) -> Bool {
-  identical(after.cellar.pressed, before.cellar.pressed)
-    and sells_nothing(before, after)
-    and after.coins == before.coins
+  is_hands_work(before, after)
+    and (has_hands_turn(before, after) or shows_no_work(before, after))
     and identical(after.standing_orders, before.standing_orders)
     and (after.cellar.bottles_made == before.cellar.bottles_made
       or not before.standing_orders.is_empty())
     and cellar.is_bottled_in(before.cellar, after.cellar, before.season + 1, after.season)
+}
+
+// Whether any turn of the season between these two is in the hand's term.
+spec fn has_hands_turn(before: Loft, after: Loft) -> Bool {
+  before.hand is some(hired)
+    and max(before.season, hired.hired_in) < min(after.season, hired.hired_in + hired.told.seasons)
+}
+
+spec fn shows_no_work(before: Loft, after: Loft) -> Bool {
+  identical(after.cellar.pressed, before.cellar.pressed)
+    and sells_nothing(before, after)
+    and after.coins == before.coins
+    and identical(after.hand, before.hand)
+}
+
+// The hand keeps to his instructions, and spends none of the player's coins.
+spec fn is_hands_work(before: Loft, after: Loft) -> Bool {
+  hired = before.hand else return true
+  after.hand is some(still)
+    and identical(still.told, hired.told)
+    and still.hired_in == hired.hired_in
+    and after.coins >= before.coins
+    and spares(before.cellar, after.cellar, hired.told.keep)
+    and every harvest: Harvest {
+      after.cellar.pressed.drops_of(harvest) == before.cellar.pressed.drops_of(harvest)
+        or is_hands_harvest(before, after, harvest)
+    }
+}
+
+// Each of these bottles that was on the rack is still there.
+spec fn spares(before: Cellar, after: Cellar, keep: [BottleNumber]) -> Bool {
+  every racked in before.rack {
+    not keep.has(racked.number) or any kept in after.rack { identical(kept, racked) }
+  }
+}
+
+// Whether this harvest came in between the two lofts, and the hand was to press it.
+spec fn is_hands_harvest(before: Loft, after: Loft, harvest: Harvest) -> Bool {
+  before.season < harvest <= after.season
+    and before.hand is some(hired)
+    and any entry in hired.told.press { is_told_to_press(hired, entry.into, harvest) }
+}
+
+// Whether this harvest is in his term, and its fruit was named for this barrel.
+spec fn is_told_to_press(hired: Hand, into: Int, harvest: Harvest) -> Bool {
+  hired.hired_in < harvest <= hired.hired_in + hired.told.seasons
+    and is_named(hired.told, into, harvest)
+}
+
+spec fn is_named(told: Instructions, into: Int, season: Season) -> Bool {
+  any entry in told.press {
+    entry.into == into and entry.fruits.has(orchard.fruit_of(season))
+  }
 }
 
 // No harvest is backdated and no bottle is postdated, either of which would pass young vinegar off
@@ -37,8 +89,12 @@ pub spec fn shows_no_move(before: Loft, after: Loft) -> Bool {
 spec fn is_truly_dated(before: Loft, after: Loft) -> Bool {
   identical(after.calendar, before.calendar)
     and after.season >= before.season
-    and cellar.is_pressed_in(before.cellar, after.cellar, after.season)
     and cellar.is_bottled_in(before.cellar, after.cellar, before.season, after.season)
+    and every harvest: Harvest {
+      after.cellar.pressed.drops_of(harvest) == before.cellar.pressed.drops_of(harvest)
+        or harvest == after.season
+        or is_hands_harvest(before, after, harvest)
+    }
 }
 
 // Whether a label is exactly as this loft has it, or else is for a bottle that it hasn't yet

@@ -86,9 +86,7 @@ pub spec fn is_all_aged(offered: Bottle, years: Int) -> Bool {
 }
 
 spec fn has_share(offered: Bottle, share: FruitShare) -> Bool {
-  drops = offered.vinegar.blend.parts.entry_list()
-    .sum(part => if orchard.fruit_of(part.key) == share.fruit { part.value } else { 0 })
-
+  drops = orchard.drops_of_fruit(offered.vinegar.blend.parts, share.fruit)
   drops * 100 >= share.min_percent * bottle.bottle_size
 }
 
@@ -111,6 +109,10 @@ pub fn ShopOrder.pays_for(self, offered: Bottle) -> Int { @price_with_tip(offere
 
 // The bottles that would earn the most, up to as many as the order is for.
 pub fn ShopOrder.best_from(self, rack: [Tasting]) -> List<BottleNumber> {
+  claim every number in result {
+    any tasted in rack { tasted.number == number }
+  }
+
   suitable = rack.filter_map(tasted => if @demand.verdict_on(tasted) is none {
     some((-@price_with_tip(tasted.flavor), tasted.number))
   } else {

@@ -119,6 +119,10 @@ pub fn StandingOrder.run(self, edit stock: Cellar, edit records: Journal, season
   claim cellar.keeps_every_drop(old stock, stock) and cellar.keeps_its_bottles(old stock, stock)
   claim cellar.is_bottled_in(old stock, stock, season, season)
   claim identical(stock.pressed, old stock.pressed) and identical(stock.sold, old stock.sold)
+  claim every racked in old stock.rack {
+    any kept in stock.rack { identical(kept, racked) }
+  }
+
   claim identical(records.sold_labels, old records.sold_labels)
 
   // It bottles only from the oldest of its barrels, and never tops one up from an older one. Both
