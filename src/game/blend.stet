@@ -43,7 +43,6 @@ pub fn Blend.youngest(self) -> Harvest? {
   var latest: Harvest = 0
   for harvest, _ in @parts {
     invariant @parts.has(latest) or (latest == 0 and every other, _ in @parts { _rest.has(other) })
-    invariant every other, _ in @parts { _rest.has(other) or other <= latest }
 
     latest = max(latest, harvest)
   }

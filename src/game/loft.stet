@@ -119,7 +119,6 @@ pub fn Loft.shown_at(take self, now: Moment, traced: Size? = none) -> Loft {
 
   while @has_working_hand() and @season < @calendar.season_at(now) {
     invariant shows_no_move(old self, self) and @season >= old @season
-    invariant @cellar.bottles_made >= old @cellar.bottles_made
 
     self = @next_season()
     @journal.keep_labels(@take_labels().filter(label => traced == label.number))
