@@ -3,7 +3,8 @@
 An idle blending game, served as a JSON API. You press each season's fruit into barrels, and leave
 standing orders to bottle from the oldest and refill it from the next. While you're away, seasons
 pass, vinegar evaporates and each wood adds its flavor. You come back to the cellar records, and to
-shop orders for a certain sharpness, fruit or minimum age.
+shop orders for a certain sharpness, fruit or minimum age. A hired cellar hand can press and sell
+while you're gone.
 
 ## Running it
 
@@ -35,14 +36,19 @@ You inherit three aged barrels and an empty one. The cheesemaker wants two bottl
     loft /shop
     loft /shop/21/fill --json '{"bottles": [1, 2]}'
 
-Press this season's fruit, leave a standing order, and come back tomorrow:
+Press this season's fruit, leave a standing order, hire a hand for the week, and come back tomorrow:
 
     loft /barrels/4/fill --json '{}'
     loft /standing-orders --json '{"barrels": [1, 2, 3, 4], "bottles": 8, "every_seasons": 4}'
+    loft /hand --json '{"seasons": 168, "fill_orders": true, "rack_limit": 150,
+      "press": [{"barrel": 4, "fruits": ["strawberry", "cherry", "apple", "quince"]}]}'
     loft /records
 
 Young vinegar moves one barrel along at each run. So a long row that's seldom drawn makes old
 bottles, and a short, busy one makes many young ones.
+
+**One fresh pressing makes a whole barrel too young for an age order,** since those go by the
+youngest drop. So give the hand only your youngest barrel to press into.
 
 ## Routes
 
@@ -52,7 +58,7 @@ bottles, and a short, busy one makes many young ones.
 | `POST /join`, `POST /login` | `name`, `password` | Returns a `token` |
 | `POST /logout` | | Ends that token |
 | `DELETE /me` | `password` | Deletes your account and your game for good. It always takes your password |
-| `GET /loft` | | The date, the crop, and your coins, barrels and standing orders |
+| `GET /loft` | | The date, the crop, and your coins, barrels, standing orders and hand |
 | `POST /barrels` | `wood` | Buys a barrel of `oak`, `chestnut`, `acacia` or `juniper` |
 | `POST /barrels/:number/fill` | `liters`, or `{}` for all that fits | Presses this season's fruit |
 | `POST /barrels/:number/bottle` | `bottles`, a count | Bottles by hand |
@@ -63,6 +69,8 @@ bottles, and a short, busy one makes many young ones.
 | `GET /shop` | | The open orders, each with your best bottles for it |
 | `POST /shop/:number/fill` | `bottles`, a list of numbers | Fills an order |
 | `POST /market` | `bottles`, a list of numbers | Sells any bottles cheaply |
+| `POST /hand` | `seasons`, and more below | Hires a cellar hand for free, in place of any earlier one |
+| `DELETE /hand` | | Dismisses him |
 | `GET /records` | | The cellar records |
 | `GET /harvests` | | Where every drop of each harvest is |
 | `GET /healthz` | | Whether the server is up |
@@ -70,6 +78,19 @@ bottles, and a short, busy one makes many young ones.
 Bottles, records and harvests are listed newest first. Pass `limit`, up to 200, and a page's `next`
 as `before`. A refusal has a code and a sentence, as in `{"error": "too_young", "message": "…"}`.
 Send an `Idempotency-Key` header to make a move safe to retry.
+
+The hand works at each turn of the season, after your standing orders. Only `seasons` is required.
+
+| Instruction | |
+|-|-|
+| `seasons` | His term, from 1 to 400 turns, starting with the next |
+| `press` | A list of each `barrel` and its `fruits`. He presses all that fits, in the order listed |
+| `fill_orders` | Whether he fills the shop's orders from your rack. He keeps a tenth of their pay |
+| `rack_limit` | From 0 to 200. He sells the youngest bottles over that many at the market |
+| `keep` | The numbers of bottles on your rack that he must never sell. List them again if you rehire |
+
+He's shown with those, `works_through`, `working`, and his totals since you hired him: `pressed_ml`,
+`orders_filled`, `bottles_sold` and your share as `earned`.
 
 ## What's proved
 
@@ -81,12 +102,14 @@ That the game never panics is only tested.
 - A new loft has every drop of each harvest in a barrel or evaporated. After each change, every drop
   is still in a barrel, on the rack, booked as sold or evaporated.
 - The stored labels grow by exactly what's booked as sold, harvest by harvest.
-- A bottle on the rack never changes, and never comes back once it has left. When it's sold, its
-  label is stored just as it read.
+- A bottle on the rack never changes, and never comes back once it has left. When one that was
+  saved there is sold, its label is stored just as it read.
 - Fruit is booked to the season that the clock shows, or to the loft's own if the clock has been set
-  back. No bottle is dated later than that. The machine's clock is trusted.
-- Nothing is sold or bought in a loft that's behind the clock, and no standing order is left or
-  canceled there. A shop order that has been filled or has lapsed stays closed.
+  back, or to one since the last save in which the hand was told to press. No bottle is dated later
+  than the loft's season. The machine's clock is trusted.
+- In a loft that's behind the clock, no standing order is left or canceled, and no hand is hired or
+  dismissed. Nothing is pressed, sold or bought there unless the hand has had a turn.
+- A shop order that has been filled or has lapsed stays closed.
 - Nothing evaporates unless a season has turned.
 - Players change only their own rows, and stored records and labels stay as they're written for
   as long as their player has a loft. These two are also checked on every save.
@@ -107,12 +130,13 @@ and show what they return, is only tested.
   is only called too young if some part is. A bottle is dated the season that it's filled in.
 - An offer is taken exactly if the order is open, and it's the right number of different bottles
   from the rack, each of the age, fruit and sharpness that's asked for. That pays at least the
-  listed price, takes just those bottles and closes just that order. Which fruit a harvest is, how
-  sharp a blend is, the prices and when an order lapses are only tested.
+  listed price, less a tenth if the hand fills it, takes just those bottles and closes just that
+  order. Which fruit a harvest is, how sharp a blend is, the prices and when an order lapses are
+  only tested.
 - The market takes any bottles that are on the rack, and nothing but a sale earns coins.
-- Bringing a loft up to date partway through an absence leaves its barrels, bottles and records
-  exactly as they'd have been. That saving and loading it changes nothing is only tested, in drawn
-  games with power cuts.
+- Bringing a loft up to date partway through an absence leaves its barrels, bottles, coins,
+  hand and records exactly as they'd have been. That saving and loading it changes nothing is only
+  tested, in drawn games with power cuts.
 - No move evaporates a drop, and none changes the barrels but pressing, bottling and buying one.
 - A pressing that's accepted puts the amount that was asked for into its barrel, and never takes a
   harvest past its crop. When one is accepted, and how much "all that fits" is, are only tested.
@@ -124,6 +148,12 @@ and show what they return, is only tested.
   liters, and fills all the bottles that were ordered as far as that and the rack allow. When it
   runs, how it breaks a tie, and that it refills each barrel from the next are only tested, against
   a plain model.
+- However long a player is away, each bottle on the rack that the hand was told to keep stays there,
+  unchanged. He presses a fruit only into a barrel that it was named for, and does nothing outside
+  his term. A refused hiring changes nothing.
+- He never bottles, and presses and sells only by the player's own moves, so all that's proved of
+  those holds for him. That he does all of his work, which bottles and orders he picks, his exact
+  fee and his totals are only tested, against a plain model.
 
 A stored loft, record or label can only be read for its owner. That no count or refusal gives away
 what another player has done is only tested.
@@ -132,5 +162,5 @@ what another player has done is only tested.
 retries and races.
 
 `slow/heaviest_loft.sh` checks that a player can come back to twelve barrels that were topped up
-every hour for a year and then left. `stet test` doesn't run it, so run it after changing what a
-season does or how a loft is saved.
+every hour for a year and then left, with or without a hand on his longest term. `stet test` doesn't
+run it, so run it after changing what a season does or how a loft is saved.

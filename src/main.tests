@@ -27,6 +27,7 @@ test "anyone can read about the fruits and the woods" with scenarios {
     expect page.text_at("fruits.2.fruit") == "apple"
       and page.text_at("fruits.2.ripe_in") == "autumn"
     expect page.text_at("woods.0.adds") == "vanilla"
+    expect page.contains("POST /hand") and page.contains("too young for an age order")
   })
 }
 

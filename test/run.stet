@@ -10,6 +10,7 @@ data Login is Json { name: Text, password: Text }
 data Joined is Json { token: Text }
 data Rack is Json { bottles: List<json.RawJson> }
 data Offer is Json { bottles: List<Int> }
+data Hiring is Json { seasons: Int, fill_orders: Bool, rack_limit: Int, keep: List<Int> }
 data Purse is Json { coins: Int }
 
 const rack_size = 200
@@ -59,8 +60,15 @@ fn main() {
   rack = api.get_json<Rack>("/bottles?limit=200").bottles
   if rack.size != rack_size { panic("the standing order didn't fill the rack") }
 
-  // This is the largest sale there can be, and its labels are really on the disk.
+  // A hand who's told to keep the whole rack sells none of it.
   offer = Offer { bottles: List.filled_by(rack_size, at => at + 1) }
+  told = Hiring { seasons: 400, fill_orders: true, rack_limit: 0, keep: offer.bottles }
+  _ = api.post_json<json.RawJson>("/hand", json.encode(told))
+  _ = tasks.sleep(1100ms)
+  if api.get_json<Rack>("/bottles?limit=200").bottles != rack { panic("he sold a kept bottle") }
+  _ = api.request("/hand", web.Request { method: "DELETE" })
+
+  // This is the largest sale there can be, and its labels are really on the disk.
   if api.post_json<Purse>("/market", json.encode(offer)).coins != 400 { panic("the sale is wrong") }
   _ = exec.stop(server, :kill, 0s)
   server = start()

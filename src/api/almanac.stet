@@ -15,6 +15,8 @@ const advice: List<Text> = [
   "Press each season's fruit into a barrel with POST /barrels/:number/fill.",
   "POST /standing-orders, and I'll bottle from your oldest barrel and refill it from the next.",
   "Young vinegar moves one barrel along at each run. For old bottles, have me come seldom.",
+  "POST /hand to hire a cellar hand, who presses, fills orders and goes to market for you.",
+  "Mind which barrels you give him. One fresh pressing makes a whole barrel too young for an age order.",
   "Then go away. Watching a barrel never hurried it, and GET /records will say what you missed.",
 ]
 
