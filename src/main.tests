@@ -1089,7 +1089,9 @@ test "whatever fails, a hand's sales are made once, however his player's next mo
     ann = sign_up("ann")
     bottle_from(ann, 1, 20)
     hire(ann, `{"seasons":100,"fill_orders":true,"rack_limit":2,"keep":[20]}`)
-    move_clock(70h)  // This is long enough that a stage is saved before a move.
+
+    // This is long enough that a stage is saved before a move, and well clear of a season's turn.
+    move_clock(70h + 30m)
     paths = ["/records?limit=200", "/bottles", "/bottles/11", "/harvests", "/shop"]
     shown = paths.map(path => ann.get(path).body)
     coins = ann.get("/loft").int_at("coins")
