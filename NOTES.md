@@ -1,7 +1,12 @@
 # Notes
 
 ## Open questions about the spec
-None.
+**Should a bottle from an earlier season be pourable?** The ticket allows any bottle on the rack, but
+that clashes with rule 2. Vinegar doesn't age in the bottle, while a barrel's ages go by harvest
+date. So fresh juice that stood on the rack for ten years would come out of a barrel as ten years
+old, and fill an age order. For now such a pouring is refused, with 409 `bottled_earlier`. To allow
+it, either time in glass has to count as age, or a blend has to keep several ages for one harvest,
+which changes labels, sharpness and how standing orders rank barrels.
 
 ## Rules that must always hold
 1. Every drop of each harvest is in a barrel, in a bottle or evaporated.
@@ -17,6 +22,9 @@ None.
 10. My hand never sells a bottle that I told him to keep.
 11. He presses only the fruits and barrels that I named, and does nothing outside his term.
 12. He's bound by every rule that binds me, and checking in more often never changes what he does.
+13. A bottle that I've poured can never be sold, or poured again.
+14. Pouring changes no other barrel, no other bottle and none of my coins.
+15. A refused pouring changes nothing in my game.
 
 ## Other rules
 - The preserver only runs the server, and has no powers in the game.
@@ -45,6 +53,11 @@ None.
 - A run that's short of vinegar or rack space bottles what it can, says so in the records, and still
   tops up. One whose barrels are all empty records nothing.
 - Bottling by hand is all or nothing, and may empty a barrel.
+- Pouring is free, and all or nothing. Any barrel with room takes any bottles that were filled this
+  season, by me or by a standing order, including those that my hand is to keep. Only I pour.
+- The barrel gains just what the bottles held, which the books count as in barrels again. Flavors
+  mix by volume, as in one top-up. There's one record, with the bottle numbers rising.
+- A poured bottle frees its place on the rack, and its number is never used again.
 - The shop posts one order each season, for 2 to 6 bottles, which is open for 24 seasons. It's
   filled all at once, and each bottle has to meet it. Sharpness is judged as the label shows it.
 - A customer tips 1% for each point of their favorite flavor. The market pays 2 coins for a bottle,
@@ -53,7 +66,7 @@ None.
   was to keep, unless it's refused. Neither hiring nor dismissing him makes a record.
 - A hiring is refused for a barrel that I don't have, a bottle that isn't on my rack, or either one
   listed twice. A fruit may be listed twice. His instructions are shown as I gave them, even after
-  I've sold a bottle that he was to keep.
+  I've sold or poured a bottle that he was to keep.
 - The hand works at the next `seasons` turns, even if every barrel is dry, and never bottles. He
   records each pressing and sale, with bottle numbers rising, and then the end of his term. He's
   shown until he's dismissed or replaced.
