@@ -53,14 +53,14 @@ spec fn has_only_new_rows<T: store.Row + Copy + Owned>(
 
 pub fn Player.save(self, edit state: State, take loft: Loft) {
   claim has_only_new_rows(old state.records, state.records, @reader.owner)
-  claim has_only_new_rows(old state.sold_bottles, state.sold_bottles, @reader.owner)
-  claim has_new_labels_from(loft, old state.sold_bottles, state.sold_bottles)
+  claim has_only_new_rows(old state.past_bottles, state.past_bottles, @reader.owner)
+  claim has_new_labels_from(loft, old state.past_bottles, state.past_bottles)
   claim state.loft_of(@reader.owner) is some(saved)
     and is_same_game(loft, saved)
-    and saved.journal.sold_labels.is_empty()
+    and saved.journal.past_labels.is_empty()
   claim every harvest: Harvest {
-    newly_labeled(old state.sold_bottles, state.sold_bottles, harvest)
-      == loft.journal.sold_labels.sum(label => label.drops_of(harvest))
+    newly_labeled(old state.past_bottles, state.past_bottles, harvest)
+      == loft.journal.past_labels.sum(label => label.drops_of(harvest))
   }
 
   owner = @reader.owner
@@ -69,13 +69,13 @@ pub fn Player.save(self, edit state: State, take loft: Loft) {
   )
 
   labels = loft.take_labels()
-  for at, sold in labels {
+  for at, gone in labels {
     invariant every harvest: Harvest {
-      newly_labeled(old state.sold_bottles, state.sold_bottles, harvest)
+      newly_labeled(old state.past_bottles, state.past_bottles, harvest)
         == labels[..at].sum(label => label.drops_of(harvest))
     }
 
-    state.sold_bottles.insert((owner, sold.number), Private(owner, sold))
+    state.past_bottles.insert((owner, gone.number), Private(owner, gone))
   }
 
   state.lofts.put(owner, Private(owner, loft))
@@ -91,7 +91,7 @@ pub fn Player.filed_record(self, state: State, number: Size) -> Record {
   stored.read(@reader) else panic("a record is filed under its owner")
 }
 
-pub fn Player.sold_bottle(self, state: State, number: Size) -> Bottle? {
-  stored = try state.sold_bottles.get((@reader.owner, number))
+pub fn Player.past_bottle(self, state: State, number: Size) -> Bottle? {
+  stored = try state.past_bottles.get((@reader.owner, number))
   stored.read(@reader)
 }

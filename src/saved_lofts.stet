@@ -35,17 +35,17 @@ pub spec fn newly_labeled(
 spec fn has_labels_for_sales(before: State, after: State, player: Str) -> Bool {
   saved = after.loft_of(player) else return true
   earlier = before.loft_of(player)
-  saved.journal.sold_labels.size <= (earlier?.journal.sold_labels.size else 0)
+  saved.journal.past_labels.size <= (earlier?.journal.past_labels.size else 0)
     and every harvest: Harvest {
-      newly_labeled(before.sold_bottles, after.sold_bottles, harvest)
+      newly_labeled(before.past_bottles, after.past_bottles, harvest)
         == saved.handed_over(harvest) - (earlier?.handed_over(harvest) else 0)
     }
 }
 
-// A sold bottle's label is stored under its number, just as it read on the rack.
+// A past bottle's label is stored under its number, just as it read on the rack.
 spec fn stores_labels_unchanged(before: State, after: State, player: Str) -> Bool {
   earlier = before.loft_of(player) else return true
-  has_new_labels_from(earlier, before.sold_bottles, after.sold_bottles)
+  has_new_labels_from(earlier, before.past_bottles, after.past_bottles)
 }
 
 pub spec fn has_new_labels_from(

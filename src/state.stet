@@ -16,10 +16,10 @@ pub type State {
   // By player. The seasons since a loft was saved are played out whenever it's read.
   pub lofts: store.Table<Text, Private<Loft>> = store.Table(),
   pub records: History<Record> = store.Table(),
-  pub sold_bottles: History<Bottle> = store.Table(),
+  pub past_bottles: History<Bottle> = store.Table(),  // Those that have left the rack.
 }
 
-pub State is store.Tables
+pub State is store.Tables { past_bottles as "sold_bottles" }
 
 pub const database = saved_state.Database<State>.new()
 
@@ -27,10 +27,10 @@ pub const database = saved_state.Database<State>.new()
 // it as that player.
 pub fn State.remove_member(edit self, edit tx: Tx, _member_id: Str) -> Bool {
   // A new table won't compile until it's listed here.
-  State { lofts: _, records: _, sold_bottles: _ } = self
+  State { lofts: _, records: _, past_bottles: _ } = self
   @lofts.remove(tx.user_id)
   records = @records.remove_range(:under(tx.user_id), limit: 1000)
-  bottles = @sold_bottles.remove_range(:under(tx.user_id), limit: 1000)
+  bottles = @past_bottles.remove_range(:under(tx.user_id), limit: 1000)
   records.size + bottles.size > 0
 }
 
@@ -39,7 +39,7 @@ pub State is saved_state.Stored {
 
   fn rules(before: State, after: State, edit tx: Tx) {
     // A new table won't compile until it's listed here.
-    State { lofts, records, sold_bottles } = after
+    State { lofts, records, past_bottles } = after
 
     own_loft = lofts.all_changes(before.lofts, (player, _, _) => player == tx.user_id)
       and lofts.all_new_values(before.lofts, row => row.owner, id => id == tx.user_id)
@@ -47,12 +47,12 @@ pub State is saved_state.Stored {
     proved require kept_own_loft
 
     own_history = is_changed_by_owner(before.records, records, tx)
-      and is_changed_by_owner(before.sold_bottles, sold_bottles, tx)
+      and is_changed_by_owner(before.past_bottles, past_bottles, tx)
     kept_own_history = tx.keeps_rule("a player can change only their own history", own_history)
     proved require kept_own_history
 
     history_stays = is_only_added_to(before.records, records, lofts)
-      and is_only_added_to(before.sold_bottles, sold_bottles, lofts)
+      and is_only_added_to(before.past_bottles, past_bottles, lofts)
     kept_history_stays =
       tx.keeps_rule("history stays as it's written, until its player leaves", history_stays)
     proved require kept_history_stays

@@ -50,10 +50,10 @@ fn list_rack(caller: SignedIn<Text>, request: Request, wanted: Paging) -> Respon
   })
 }
 
-// A label can still be read after its bottle has been sold.
+// A label can still be read after its bottle has left the rack.
 fn show_label(caller: SignedIn<Text>, request: Request, number: BottleNumber) -> Response {
   visit.look_up(caller, request, (player, state, now) => {
-    if player.sold_bottle(state, number) is some(sold) { return label(sold) }
+    if player.past_bottle(state, number) is some(gone) { return label(gone) }
     loft = player.saved_loft(state).shown_at(now, traced: number)
     if loft.journal.unfiled_label(number) is some(sold_by_hand) { return label(sold_by_hand) }
     error.found(loft.cellar.racked(number).map(label))

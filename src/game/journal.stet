@@ -26,14 +26,14 @@ pub type Event =
 pub data Record { season: Season, event: Event }
 
 // Records are numbered from 1. The first `filed` have been moved out of the loft into a table, so
-// that a loft doesn't grow with its history. The labels of sold bottles go the same way.
+// that a loft doesn't grow with its history. So do the labels of bottles that have left the rack.
 pub type Journal {
   pub readonly filed: Size,
   pub readonly unfiled: List<Record>,
-  pub readonly sold_labels: List<Bottle> = [],
+  pub readonly past_labels: List<Bottle> = [],
 }
 
-pub Journal is store.Row
+pub Journal is store.Row { past_labels as "sold_labels" }
 pub Journal is Equal
 
 pub fn Journal.new() -> Journal { Journal { filed: 0, unfiled: [] } }
@@ -57,11 +57,11 @@ pub fn Journal.file(edit self, keep: fn(Size, Record)) {
   @unfiled = []
 }
 
-pub fn Journal.keep_labels(edit self, take sold: List<Bottle>) { @sold_labels.append(sold) }
+pub fn Journal.keep_labels(edit self, take gone: List<Bottle>) { @past_labels.append(gone) }
 
-// Returns none if that bottle's label has been filed, or it hasn't been sold.
+// Returns none if that bottle's label has been filed, or it hasn't left the rack.
 pub fn Journal.unfiled_label(self, number: Size) -> read Bottle? {
-  @sold_labels.first_where(label => label.number == number)
+  @past_labels.first_where(label => label.number == number)
 }
 
-pub fn Journal.take_labels(edit self) -> List<Bottle> { replace(edit @sold_labels, []) }
+pub fn Journal.take_labels(edit self) -> List<Bottle> { replace(edit @past_labels, []) }

@@ -200,9 +200,9 @@ fn Loft.mature(edit self) {
 // Hands over the records that have been made since this was last called.
 pub fn Loft.file_records(edit self, keep: fn(Size, Record)) { @journal.file(keep) }
 
-// The same for the labels of the bottles that have been sold.
+// The same for the labels of the bottles that have left the rack.
 pub fn Loft.take_labels(edit self) -> List<Bottle> {
-  claim identical(result, old @journal.sold_labels) and @journal.sold_labels.is_empty()
+  claim identical(result, old @journal.past_labels) and @journal.past_labels.is_empty()
   claim hands_over(old self, self, result)
 
   @journal.take_labels()

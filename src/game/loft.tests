@@ -106,7 +106,7 @@ fn Loft.make(edit self, move: Move, edit served: Set<Season>) {
 fn Loft.everything_poured_together(self) -> Blend {
   var total = copy @cellar.evaporated
   for cask in @cellar.barrels { total.mix_in(cask.vinegar.blend) }
-  for label in @cellar.rack + @journal.sold_labels { total.mix_in(label.vinegar.blend) }
+  for label in @cellar.rack + @journal.past_labels { total.mix_in(label.vinegar.blend) }
   total
 }
 
@@ -129,7 +129,7 @@ test "in any game, the drops and the coins add up, and no order pays twice" (mov
     loft.make(move, edit served) catch _ { expect loft == before }
 
     expect loft.everything_poured_together() == loft.cellar.pressed
-    expect loft.cellar.rack.size + loft.journal.sold_labels.size == loft.cellar.bottles_made
+    expect loft.cellar.rack.size + loft.journal.past_labels.size == loft.cellar.bottles_made
     expect loft.coins_by_the_records() == loft.coins
   }
 }
@@ -369,7 +369,7 @@ test "in any game, the hand does just what he's told, and the drops and the coin
     }
 
     expect left_alone.at(hour(hours)) == loft
-    traced = loft.journal.sold_labels.last()?.number else 1
+    traced = loft.journal.past_labels.last()?.number else 1
     shown = left_alone.shown_at(hour(hours), traced)
     expect Loft { ..shown, journal: loft.journal } == loft
     expect shown.journal.unfiled == loft.journal.unfiled

@@ -3,7 +3,7 @@ part of loft
 
 // Every drop is accounted for, and there are no bottles yet.
 pub spec fn Loft.is_fair_start(self) -> Bool {
-  @cellar.bottles_made == 0 and @journal.sold_labels.is_empty() and every harvest: Harvest {
+  @cellar.bottles_made == 0 and @journal.past_labels.is_empty() and every harvest: Harvest {
     @cellar.unaccounted(harvest) == 0 and @cellar.sold.drops_of(harvest) == 0
   }
 }
@@ -13,7 +13,7 @@ pub spec fn follows(before: Loft, after: Loft) -> Bool {
     and is_truly_dated(before, after)
     and cellar.keeps_its_bottles(before.cellar, after.cellar)
     and reopens_no_order(before, after)
-    and every label in after.journal.sold_labels { before.agrees_with(label) }
+    and every label in after.journal.past_labels { before.agrees_with(label) }
 }
 
 pub spec fn follows_untouched(before: Loft, after: Loft) -> Bool {
@@ -102,7 +102,7 @@ spec fn is_truly_dated(before: Loft, after: Loft) -> Bool {
 pub spec fn Loft.agrees_with(self, label: Bottle) -> Bool {
   label.number > @cellar.bottles_made
     or any racked in @cellar.rack { identical(racked, label) }
-    or any held in @journal.sold_labels { identical(held, label) }
+    or any held in @journal.past_labels { identical(held, label) }
 }
 
 // An order that has been filled, or has lapsed, is closed for good.
@@ -115,7 +115,7 @@ spec fn reopens_no_order(before: Loft, after: Loft) -> Bool {
 spec fn sells_nothing(before: Loft, after: Loft) -> Bool {
   after.coins <= before.coins
     and identical(after.cellar.sold, before.cellar.sold)
-    and after.journal.sold_labels.size <= before.journal.sold_labels.size
+    and after.journal.past_labels.size <= before.journal.past_labels.size
 }
 
 // Just these bottles have left the rack, their labels are kept as they were, and the player has
@@ -123,15 +123,15 @@ spec fn sells_nothing(before: Loft, after: Loft) -> Bool {
 spec fn is_sale(before: Loft, after: Loft, numbers: [BottleNumber], earned: Int) -> Bool {
   identical(after.cellar.rack, before.cellar.rack.filter(racked => not numbers.has(racked.number)))
     and identical(
-      after.journal.sold_labels,
-      before.journal.sold_labels + before.cellar.rack.filter(racked => numbers.has(racked.number)),
+      after.journal.past_labels,
+      before.journal.past_labels + before.cellar.rack.filter(racked => numbers.has(racked.number)),
     )
     and after.coins == before.coins + earned
 }
 
 // The drops that are booked as sold, less those on the labels that the loft still holds.
 pub spec fn Loft.handed_over(self, harvest: Harvest) -> Int {
-  @cellar.sold.drops_of(harvest) - @journal.sold_labels.sum(label => label.drops_of(harvest))
+  @cellar.sold.drops_of(harvest) - @journal.past_labels.sum(label => label.drops_of(harvest))
 }
 
 // All that's newly booked as sold is on these labels, or on those that the loft still holds.

@@ -123,7 +123,7 @@ pub fn StandingOrder.run(self, edit stock: Cellar, edit records: Journal, season
     any kept in stock.rack { identical(kept, racked) }
   }
 
-  claim identical(records.sold_labels, old records.sold_labels)
+  claim identical(records.past_labels, old records.past_labels)
 
   // It bottles only from the oldest of its barrels, and never tops one up from an older one. Both
   // go by their ages at the start of the run.
