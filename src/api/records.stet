@@ -69,5 +69,6 @@ fn describe(record: Record) -> Text {
     :hand_sold_at_market(bottles, coins) =>
       "The cellar hand sold {sale(bottles, "at the market", coins)}."
     :hand_term_ended => "The cellar hand's term ended."
+    :poured_back(into, bottles) => "Poured {listed(bottles)} into barrel {into + 1}."
   }
 }

@@ -3,7 +3,7 @@ import json { Json }
 import server/http { Request, Response, SignedIn }
 import server/verbs { Verbs }
 import /src/game/bottle { BottleNumber }
-import /src/game/cellar { rack_size }
+import /src/game/cellar { BottleNumbers }
 import /src/game/orchard { Fruit }
 import /src/game/shop { ShopOrder, Tasting }
 import /src/game/wood { Note }
@@ -69,7 +69,6 @@ fn list_orders(caller: SignedIn<Text>, request: Request) -> Response {
   })
 }
 
-type BottleNumbers = List<BottleNumber> where 1 <= it.size <= rack_size
 data Offer is Json { bottles: BottleNumbers }
 data Receipt is Json { earned: Int, coins: Int }
 

@@ -1,7 +1,8 @@
 // A bottle and its label. Glass doesn't age vinegar, so it stays as it was when it was bottled.
 import ./barrel { Vinegar }
-import ./blend { Drops, Harvest, drops_per_liter }
+import ./blend { Blend, Drops, Harvest, drops_per_liter }
 import ./calendar { Season }
+import ./wood { Flavor }
 
 pub const bottle_size: Drops = drops_per_liter / 4
 
@@ -23,4 +24,14 @@ pub fn Bottle.youngest_age(self) -> Int {
 pub fn Bottle.market_price(self) -> Size {
   age = @vinegar.blend.average(harvest => @bottled - harvest)
   if age >= calendar.seasons_per_year { 2 } else { 0 }
+}
+
+// All that these bottles hold. They're mixed in one go, so that rounding doesn't build up in the
+// flavor.
+pub fn contents_of(bottles: [Bottle]) -> Vinegar {
+  require not bottles.is_empty()
+
+  var mixture = Blend.empty()
+  for emptied in bottles { mixture.mix_in(emptied.vinegar.blend) }
+  Vinegar { blend: mixture, flavor: Flavor.average(bottles.map(emptied => emptied.vinegar.flavor)) }
 }

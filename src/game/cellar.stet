@@ -14,6 +14,7 @@ import ./wood { Flavor, Wood }
 pub const rack_size = 200
 
 pub type BottleCount = Int where 1 <= it <= rack_size
+pub type BottleNumbers = List<BottleNumber> where 1 <= it.size <= rack_size
 
 pub type Cellar {
   pub readonly barrels: List<Barrel>,
@@ -21,7 +22,7 @@ pub type Cellar {
   pub readonly bottles_made: Size,
   pub readonly pressed: Blend,  // All that has ever come in.
   pub readonly evaporated: Blend,
-  pub readonly sold: Blend,  // What's in the bottles that have left the rack.
+  pub readonly sold: Blend,  // What's in the bottles that have been sold.
 }
   claim every method { keeps_every_drop(old self, self) }
 
@@ -278,4 +279,23 @@ pub fn Cellar.sell(edit self, numbers: [BottleNumber]) {
   }
 
   @rack = kept
+}
+
+// Empties these bottles into a barrel, and returns their labels.
+pub fn Cellar.pour_back(
+  edit self,
+  into: BarrelIndex,
+  numbers: BottleNumbers,
+  season: Season,
+) -> List<Bottle> {
+  room = @barrels.get(into)?.room() else fail Refusal.no_such_barrel
+  bottles = @pick(numbers)
+  if bottles.size * bottle_size > room { fail Refusal.barrel_too_full }
+
+  // A barrel's ages go by harvest date, so any season spent in glass would pass for one in wood.
+  if bottles.any(racked => racked.bottled != season) { fail Refusal.bottled_earlier }
+
+  @barrels[into].pour_in(bottle.contents_of(bottles))
+  @rack.retain(racked => not numbers.has(racked.number))
+  bottles
 }

@@ -48,3 +48,50 @@ test "a few young drops go into the first bottles of a batch, one each" {
   expect cellar.rack.map(racked => racked.drops_of(9)) == [1, 1, 1, 0, 0]
   expect cellar.barrels[0].drops_of(9) == 0
 }
+
+test "pouring stops at the barrel's brim, and takes only this season's bottles" {
+  var cellar = two_barrels()
+  _ = cellar.press(0, 1, 20_000)
+  _ = cellar.press(1, 2, 295_001)
+  _ = cellar.press(1, 3, 299_999)
+  _ = cellar.fill_bottles(0, 1, 3)
+  _ = cellar.fill_bottles(0, 2, 4)
+  before = copy cellar
+
+  // Each of these is wrong in all the later ways too.
+  expect cellar.pour_back(2, [1, 2, 2, 9], 4) fails :no_such_barrel
+  expect cellar.pour_back(1, [1, 2, 2, 9], 4) fails :listed_twice
+  expect cellar.pour_back(1, [1, 2, 9], 4) fails :not_on_rack
+  expect cellar.pour_back(1, [1, 2], 4) fails :barrel_too_full
+  expect cellar.pour_back(0, [1, 2], 4) fails :bottled_earlier
+  expect cellar == before
+
+  expect cellar.pour_back(1, [3], 4) == [before.rack[2]]
+  expect cellar.barrels[1].room() == 0 and cellar.barrels[1].drops_of(1) == 5000
+  expect cellar.rack == before.rack[..2] and cellar.barrels[0] == before.barrels[0]
+}
+
+test "a bottle that's one drop too much for a barrel is refused" {
+  var cellar = two_barrels()
+  _ = cellar.press(0, 1, 5000)
+  _ = cellar.press(1, 2, 295_001)
+  _ = cellar.press(1, 3, 300_000)
+  _ = cellar.fill_bottles(0, 1, 3)
+  expect cellar.pour_back(1, [1], 3) fails :barrel_too_full
+}
+
+test "poured bottles mix their flavor in just as a top-up does" (count: u8, seasons: u8) {
+  var cellar = Cellar()
+  for index, made_of in [Wood.juniper, Wood.oak] {
+    cellar.add_barrel(made_of)
+    _ = cellar.press(index, index, 300_000)
+  }
+
+  for season in 0..Int(seasons) % 40 { cellar.mature(season) }
+  var topped_up = copy cellar
+  bottles = Int(count) % 40 + 1
+  topped_up.pour(0, 1, bottles * bottle_size)
+  _ = cellar.fill_bottles(0, bottles, 40)
+  _ = cellar.pour_back(1, cellar.rack.map(racked => racked.number), 40)
+  expect cellar.barrels == topped_up.barrels
+}

@@ -22,6 +22,7 @@ pub type Event =
   | hand_filled_order(customer: Customer, bottles: List<BottleNumber>, coins: Size, fee: Size)
   | hand_sold_at_market(bottles: List<BottleNumber>, coins: Size)
   | hand_term_ended
+  | poured_back(into: BarrelIndex, bottles: List<BottleNumber>)
 
 pub data Record { season: Season, event: Event }
 

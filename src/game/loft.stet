@@ -5,7 +5,7 @@ import server/store
 import ./blend { Drops, Harvest, drops_per_liter }
 import ./bottle { Bottle, BottleNumber }
 import ./calendar { Calendar, Season }
-import ./cellar { BarrelIndex, BottleCount, Cellar }
+import ./cellar { BarrelIndex, BottleCount, BottleNumbers, Cellar }
 import ./hand { Hand, Instructions, Totals, Worker }
 import ./journal { Journal, Record }
 import ./orchard
@@ -220,6 +220,12 @@ pub fn Loft.fill(edit self, into: BarrelIndex, wanted: Drops?, by: Worker = :pla
 pub fn Loft.fill_bottles(edit self, source: BarrelIndex, count: BottleCount) {
   first = @cellar.fill_bottles(source, count, @season)
   @journal.note(@season, :bottled(source, first, count))
+}
+
+pub fn Loft.pour_back(edit self, into: BarrelIndex, numbers: BottleNumbers) {
+  bottles = @cellar.pour_back(into, numbers, @season)
+  @journal.note(@season, :poured_back(into, numbers.sorted()))
+  @journal.keep_labels(bottles)
 }
 
 pub fn Loft.leave_standing_order(

@@ -19,4 +19,5 @@ pub table Refusal    | status: u16 | message: Literal {
   too_mild           | 409         | "The vinegar is milder than was ordered."
   too_sharp          | 409         | "The vinegar is sharper than was ordered."
   no_hand            | 404         | "You have no cellar hand."
+  bottled_earlier    | 409         | "Only bottles that were filled this season can be poured back."
 }

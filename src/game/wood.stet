@@ -43,3 +43,15 @@ pub fn Flavor.mixed(self, volume: Drops, other: Flavor, other_volume: Drops) -> 
 
   mixture
 }
+
+// The flavor of equal amounts of each of these, mixed together.
+pub fn Flavor.average(flavors: [Flavor]) -> Flavor {
+  require not flavors.is_empty()
+
+  var mixture = Flavor.plain()
+  for at, edit strength in mixture.by_wood {
+    strength = flavors.sum(flavor => Int(flavor.by_wood[at])) / flavors.size
+  }
+
+  mixture
+}
