@@ -463,6 +463,7 @@ fn set_up_customer(name: Str) -> Customer {
   expect owner.post("/shop/7/fill", `{"bottles":[19,20,21,22,23]}`).status() == 200
   expect owner.post("/shop/23/fill", `{"bottles":[24,25,26,27]}`).status() == 200
   expect owner.post("/market", `{"bottles":[28]}`).status() == 200
+  expect owner.post("/barrels/4/pour", `{"bottles":[18]}`).status() == 200
   expect owner.post("/barrels", `{"wood":"juniper"}`).status() == 201
   expect owner.post("/hand", `{"seasons":1}`).status() == 201
   expect owner.delete("/hand").status() == 204
@@ -508,6 +509,7 @@ test "nobody else can tell what Ann does in her loft" with scenarios {
     ("/barrels/2/bottle", `{"bottles":2}`),
     ("/shop/21/fill", `{"bottles":[1,2]}`),
     ("/market", `{"bottles":[3]}`),
+    ("/barrels/4/pour", `{"bottles":[3]}`),
     ("/standing-orders", `{"barrels":[5],"bottles":1,"every_seasons":1}`),
     ("/hand", `{"seasons":3,"rack_limit":0}`),
   )
@@ -1106,5 +1108,154 @@ test "whatever fails, a hand's sales are made once, however his player's next mo
     expect offered.end is not :status(200)
     expect paths.map(path => ann.get(path).body) == shown
     expect ann.get("/loft").int_at("coins") == coins and rack_of(ann).has(20)
+  })
+}
+
+fn pour(player: TestClient, barrel: Int, bottles: List<Int>) -> Reply {
+  player.post("/barrels/{barrel}/pour", json.object().put("bottles", bottles).finish())
+}
+
+fn whole_game(player: TestClient) -> List<Text> {
+  ["/loft", "/bottles?limit=200", "/harvests", "/records", "/shop"].map(
+    path => player.get(path).body
+  )
+}
+
+test "pouring bottles back where they came from leaves just their labels and a record"
+    with scenarios {
+  with_server(() => {
+    ann = sign_up("ann")
+    (joined, books) = (ann.get("/loft"), ann.get("/harvests").body)
+    bottle_from(ann, 1, 3)
+    label = ann.get("/bottles/2").body
+    poured = pour(ann, 1, [3, 1, 2])
+    expect poured.status() == 200 and poured.json_at("ml") == "28571.40"
+    expect poured.body == joined.json_at("barrels.0")
+    expect ann.get("/loft").body == joined.body and ann.get("/harvests").body == books
+    expect latest_records(ann, 3) == [
+      "spring 7: Filled bottles 1 to 3 from barrel 1.",
+      "spring 7: Poured bottles 1, 2, 3 into barrel 1.",
+    ]
+
+    expect ann.get("/bottles/2").body == label
+    bottle_from(ann, 1, 1)
+    expect rack_of(ann) == [4]
+  })
+}
+
+test "bottles from two barrels blend in an empty one" with scenarios {
+  with_server(() => {
+    ann = sign_up("ann")
+    for barrel in [1, 2] { bottle_from(ann, barrel, 2) }
+    mixed = pour(ann, 4, [1, 2, 3, 4])
+    expect mixed.json_at("ml") == "1000.00"
+    expect List.filled_by(mixed.int_at("vinegar.blend.size"), at => {
+      part = "vinegar.blend.{at}"
+      (year, fruit) = (mixed.int_at("{part}.harvest.year"), mixed.text_at("{part}.harvest.fruit"))
+      "{mixed.json_at("{part}.ml")} {fruit} {year}"
+    }) == ["332.20 apple 1", "167.80 apple 2", "298.70 apple 3", "201.30 cherry 4"]
+
+    expect mixed.json_at("vinegar.sharpness") == "6.11"
+    expect mixed.json_at("vinegar.flavor") == `{"vanilla":17,"tannin":18,"honey":0,"resin":0}`
+  })
+}
+
+test "a blend that's made by pouring can fill an order" with scenarios {
+  with_server(() => {
+    ann = sign_up("ann")
+    _ = ann.post("/barrels/4/fill", `{"liters":1}`)
+    bottle_from(ann, 1, 4)
+    mixed = pour(ann, 4, [1, 2, 3, 4])
+    expect mixed.json_at("ml") == "2000.00" and mixed.json_at("vinegar.sharpness") == "4.94"
+    bottle_from(ann, 4, 5)
+    expect rack_of(ann) == [5, 6, 7, 8, 9]
+    expect ann.post("/shop/2/fill", `{"bottles":[5,6,7,8,9]}`).int_at("earned") == 150
+  })
+}
+
+test "pouring may fill a barrel to the brim, and no further" with scenarios {
+  with_server(() => {
+    ann = sign_up("ann")
+    bottle_from(ann, 1, 3)
+    before = whole_game(ann)
+    expect refusal_in(pour(ann, 3, [1, 2, 3])) == "409 barrel_too_full"
+    expect whole_game(ann) == before
+    expect pour(ann, 3, [1, 2]).json_at("ml") == "29969.65"
+
+    _ = ann.post("/barrels/4/fill", `{}`)
+    bottle_from(ann, 4, 1)
+    expect pour(ann, 4, [4]).json_at("ml") == "30000.00"
+  })
+}
+
+test "a pouring that's refused says why, and changes nothing" with scenarios {
+  with_server(() => {
+    ann = sign_up("ann")
+    bottle_from(ann, 1, 2)
+    before = whole_game(ann)
+    expect refusal_in(pour(ann, 4, [])) == "400 bad_request"
+    expect refusal_in(pour(ann, 5, [])) == "400 bad_request"
+    expect refusal_in(pour(ann, 4, [0])) == "400 bad_request"
+    expect refusal_in(pour(ann, 4, List.filled_by(201, at => at + 1))) == "400 bad_request"
+    expect refusal_in(pour(ann, 5, [1])) == "404 no_such_barrel"
+    expect refusal_in(pour(ann, 4, [1, 1])) == "400 listed_twice"
+    expect refusal_in(pour(ann, 4, [1, 3])) == "409 not_on_rack"
+    expect refusal_in(pour(sign_up("bo"), 4, [1])) == "409 not_on_rack"
+    expect whole_game(ann) == before and rack_of(ann) == [1, 2]
+  })
+}
+
+test "a poured bottle is gone for good, and a retry doesn't pour it again" with scenarios {
+  with_server(() => {
+    ann = sign_up("ann")
+    bottle_from(ann, 1, 2)
+    with_key = ann.with_header("idempotency-key", "pouring")
+    first = pour(with_key, 4, [1])
+    kill()
+    start([])
+    again = pour(with_key, 4, [1])
+    expect again.status() == 200 and again.body == first.body
+    expect ann.get("/loft").json_at("barrels.3.ml") == "250.00"
+    expect latest_records(ann, 200).filter(record => record.contains("Poured"))
+      == ["spring 7: Poured bottle 1 into barrel 4."]
+
+    expect refusal_in(pour(ann, 4, [1])) == "409 not_on_rack"
+    expect refusal_in(ann.post("/market", `{"bottles":[1]}`)) == "409 not_on_rack"
+    expect refusal_in(ann.post("/shop/21/fill", `{"bottles":[1,2]}`)) == "409 not_on_rack"
+  })
+}
+
+test "a player may pour a bottle that their hand was to keep" with scenarios {
+  with_server(() => {
+    ann = sign_up("ann")
+    bottle_from(ann, 1, 3)
+    hire(ann, `{"seasons":1,"rack_limit":0,"keep":[1]}`)
+    expect pour(ann, 4, [1]).status() == 200
+    move_clock(1h)
+    shown = ann.get("/loft")
+    expect shown.json_at("barrels.3.ml") == "244.50" and shown.json_at("hand.keep") == "[1]"
+    expect records_of_hand(ann)[0]
+      == "summer 7: The cellar hand sold bottles 2, 3 at the market for 4 coins."
+    expect shown.int_at("coins") == 4 and rack_of(ann) == []
+  })
+}
+
+// Order 19 wants five bottles of at least five years, and these had four and a half in wood. Back
+// in a barrel two seasons later, they'd pass for five.
+test "time on the rack can't be passed off as age, by pouring and bottling again" with scenarios {
+  with_server(() => {
+    ann = sign_up("ann")
+    bottle_from(ann, 1, 5)
+    _ = ann.post("/standing-orders", `{"barrels":[2],"bottles":1,"every_seasons":1}`)
+    move_clock(2h)
+    before = whole_game(ann)
+    expect refusal_in(pour(ann, 4, [1, 2, 3, 4, 5])) == "409 bottled_earlier"
+
+    // The standing order filled bottle 6 last season, and bottle 7 as this one began.
+    expect refusal_in(pour(ann, 4, [6, 7])) == "409 bottled_earlier"
+    expect whole_game(ann) == before
+    label = ann.get("/bottles/7")
+    expect pour(ann, 4, [7]).json_at("vinegar") == label.json_at("vinegar")
+    expect ann.get("/bottles/7").body == label.body
   })
 }

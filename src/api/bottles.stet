@@ -1,10 +1,10 @@
-// Bottling by hand, and reading labels.
+// Bottling by hand, pouring back, and reading labels.
 import error
 import json { Json }
 import server/http { Request, Response, SignedIn }
 import server/verbs { Verbs }
 import /src/game/bottle { Bottle, BottleNumber }
-import /src/game/cellar { BottleCount }
+import /src/game/cellar { BottleCount, BottleNumbers }
 import ./barrels { BarrelNumber }
 import ./paging { Paging }
 import ./views { DateView, VinegarView }
@@ -12,6 +12,7 @@ import ./visit
 
 pub fn add_routes(edit router: http.Router<Text>) {
   router.write("POST /barrels/:number/bottle", fill_bottles)
+  router.write("POST /barrels/:number/pour", pour)
   router.read("GET /bottles", list_rack)
   router.read("GET /bottles/:number", show_label)
 }
@@ -39,6 +40,20 @@ fn fill_bottles(
   visit.play(caller, request, loft => {
     loft.fill_bottles(number - 1, asked.bottles)
     http.json_of(201, LabelsView { bottles: loft.cellar.rack.last_items(asked.bottles).map(label) })
+  })
+}
+
+data Pouring is Json { bottles: BottleNumbers }
+
+fn pour(
+  caller: SignedIn<Text>,
+  request: Request,
+  number: BarrelNumber,
+  asked: Pouring,
+) -> Response {
+  visit.play(caller, request, loft => {
+    loft.pour_back(number - 1, asked.bottles)
+    http.json_of(200, barrels.view(loft, number - 1))
   })
 }
 
