@@ -211,6 +211,8 @@ type Move =
   | cancel_order
   | hire(seasons: Few, InheritedBarrel, fill_orders: Bool, rack_limit: Few?)
   | dismiss
+  | pour_newest(InheritedBarrel, Few)
+  | decant(source: InheritedBarrel, Few, into: InheritedBarrel)
 
 // The player is gone for some multiple of 20 minutes, and then may check in.
 data Absence { length: u8, loses_power: Bool }
@@ -260,6 +262,9 @@ fn make_move(player: TestClient, move: Move) -> List<Text> {
       [hired.body]
     }
     :dismiss => [player.delete("/hand").body]
+    :pour_newest(number, count) => [pour(player, number, rack_of(player).last_items(count)).body]
+    :decant(source, count, into) =>
+      make_move(player, :fill_bottles(source, count)) + make_move(player, :pour_newest(into, count))
   }
 }
 
@@ -1257,5 +1262,46 @@ test "time on the rack can't be passed off as age, by pouring and bottling again
     label = ann.get("/bottles/7")
     expect pour(ann, 4, [7]).json_at("vinegar") == label.json_at("vinegar")
     expect ann.get("/bottles/7").body == label.body
+  })
+}
+
+test "when requests race to pour or sell one bottle, only one gets it" with scenarios {
+  with_server(() => {
+    ann = sign_up("ann")
+    bottle_from(ann, 1, 2)
+    paths = ["/barrels/4/pour", "/barrels/3/pour", "/market", "/shop/21/fill"]
+    replies =
+      simulate(only: [], () => tasks.map(paths, path => ann.post(path, `{"bottles":[1,2]}`)))
+    expect replies.count(reply => reply.status() == 200) == 1
+    expect replies.count(reply => reply.contains("not_on_rack")) == 3
+
+    shown = ann.get("/loft")
+    expect rack_of(ann) == [] and record_count(ann) == 2
+    expect shown.json_at("barrels.3.ml")
+      == if replies[0].status() == 200 { "500.00" } else { "0.00" }
+    expect (shown.json_at("barrels.2.ml") == "29969.65") == (replies[1].status() == 200)
+    expect (shown.int_at("coins") > 0) == replies[2..].any(reply => reply.status() == 200)
+  })
+}
+
+fn pour_one(client: TestClient, number: Int) -> Reply {
+  pour(client.with_header("idempotency-key", "pour-{number}"), 4, [number])
+}
+
+test "whatever fails, each bottle is either on the rack or in the barrel, and keeps its label"
+    with scenarios {
+  // A season is long enough here that no fault of the clock turns one.
+  scenarios.run(main, settings: ["SEASON_SECONDS=31622400"], () => {
+    ann = sign_up("ann")
+    bottle_from(ann, 1, 3)
+    labels = [1, 2, 3].map(number => ann.get("/bottles/{number}").body)
+    replies = simulate(() => tasks.map_index(3, at => pour_one(ann, at + 1)))
+    left = rack_of(ann)
+    for at, reply in replies { expect reply.end is not :status(200) or not left.has(at + 1) }
+    expect ann.get("/loft").json_at("barrels.3.ml") == "{250 * (3 - left.size)}.00"
+
+    expect tasks.map_index(3, at => pour_one(ann, at + 1)).all(reply => reply.status() == 200)
+    expect ann.get("/loft").json_at("barrels.3.ml") == "750.00" and record_count(ann) == 4
+    expect [1, 2, 3].map(number => ann.get("/bottles/{number}").body) == labels
   })
 }

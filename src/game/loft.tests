@@ -74,6 +74,7 @@ type Move =
   | serve_customers
   | sell_some(Few)
   | buy_barrel(Wood)
+  | decant(source: AnyBarrel, BottleCount, into: AnyBarrel)
 
 fn shuffled_row(first: Int, count: Size, seed: u8) -> List<BarrelIndex> {
   var row = List.filled_by(count, at => BarrelIndex(first + at)), dice = random.new(seed)
@@ -99,14 +100,34 @@ fn Loft.make(edit self, move: Move, edit served: Set<Season>) {
     :sell_some(count) =>
       _ = @sell_at_market(@cellar.rack.first_items(count).map(racked => racked.number))
     :buy_barrel(made_of) => _ = @buy_barrel(made_of)
+    :decant(source, count, into) => {
+      // This is two moves, so the first is only kept if the second is accepted.
+      var tried = copy self
+      tried.fill_bottles(source, count)
+      tried.pour_back(into, tried.cellar.rack.last_items(count).map(racked => racked.number))
+      self = tried
+    }
   }
+}
+
+fn Loft.poured_by_the_records(self) -> List<BottleNumber> {
+  var poured = List<BottleNumber>()
+  for record in @journal.unfiled {
+    if record.event is :poured_back(_, numbers) { poured.extend(numbers) }
+  }
+
+  poured
 }
 
 // This goes by the sold bottles' own labels, where the proof goes by the cellar's tally of them.
 fn Loft.everything_poured_together(self) -> Blend {
   var total = copy @cellar.evaporated
   for cask in @cellar.barrels { total.mix_in(cask.vinegar.blend) }
-  for label in @cellar.rack + @journal.past_labels { total.mix_in(label.vinegar.blend) }
+  poured = Set.of(@poured_by_the_records())
+  for label in @cellar.rack + @journal.past_labels {
+    if not poured.has(label.number) { total.mix_in(label.vinegar.blend) }
+  }
+
   total
 }
 
@@ -376,5 +397,90 @@ test "in any game, the hand does just what he's told, and the drops and the coin
     expect shown.journal.unfiled_label(traced) == loft.journal.unfiled_label(traced)
     expect loft.everything_poured_together() == loft.cellar.pressed
     expect loft.coins_by_the_records() == loft.coins
+  }
+}
+
+// Pouring as the ticket and NOTES.md describe it. It shares no code with `Cellar.pour_back`.
+fn Loft.plain_refusal(self, into: BarrelIndex, numbers: [BottleNumber]) -> Refusal? {
+  cask = @cellar.barrels.get(into) else return :no_such_barrel
+  if numbers.any(number => numbers.count(other => other == number) > 1) { return :listed_twice }
+  if numbers.any(number => @cellar.racked(number) is none) { return :not_on_rack }
+  if cask.volume() + 5000 * numbers.size > 600_000 { return :barrel_too_full }
+  if numbers.any(number => @cellar.racked(number)?.bottled != @season) { return :bottled_earlier }
+  none
+}
+
+fn Loft.check_pouring(edit self, into: BarrelIndex, numbers: BottleNumbers) {
+  before = copy self
+  @pour_back(into, numbers) catch reason {
+    expect before.plain_refusal(into, numbers) == reason and self == before
+    return
+  }
+
+  expect before.plain_refusal(into, numbers) is none
+  labels = before.cellar.rack.filter(racked => numbers.has(racked.number))
+  parts = [before.cellar.barrels[into].vinegar] + labels.map(label => label.vinegar)
+  mixed = @cellar.barrels[into].vinegar
+  for harvest in 0..=@season {
+    expect mixed.blend.drops_of(harvest) == parts.sum(part => part.blend.drops_of(harvest))
+  }
+
+  // Points are rounded down, so the mixture's are within one of their average by volume.
+  for kind in Wood.all {
+    weighted = parts.sum(part => part.flavor.points(kind) * part.blend.volume)
+    expect (mixed.flavor.points(kind) - weighted / mixed.blend.volume).abs() <= 1
+  }
+
+  for index, cask in before.cellar.barrels {
+    expect index == into or @cellar.barrels[index] == cask
+  }
+
+  expect @cellar.rack == before.cellar.rack.filter(racked => not numbers.has(racked.number))
+  expect @journal.past_labels == before.journal.past_labels + labels
+  expect @journal.unfiled
+    == before.journal.unfiled
+      + [Record { season: @season, event: :poured_back(into, labels.map(label => label.number)) }]
+  expect Loft { ..self, cellar: before.cellar, journal: before.journal } == before
+}
+
+// A pouring lists bottles by how far back they are from the next to be filled.
+type Listing = List<Few> where 1 <= it.size <= 4
+type Chore = wait | play(Move) | bottle(AnyBarrel, Few) | pour(AnyBarrel, Listing)
+
+fn Loft.all_in_barrels(self) -> Blend {
+  var total = Blend.empty()
+  for cask in @cellar.barrels { total.mix_in(cask.vinegar.blend) }
+  total
+}
+
+test "in any game, pouring does as it's told, and no drop in a barrel has missed a season in wood" (
+  stocked: [Few; 3],
+  chores: List<Chore>,
+) {
+  var loft = new_loft(), hours = 0, served = Set<Season>()
+  var always_in_wood = loft.all_in_barrels()  // What was in the barrels as this season began.
+  for index, count in stocked { loft.fill_bottles(index, count) }
+  for chore in chores {
+    match chore {
+      :wait => {
+        always_in_wood = loft.all_in_barrels()
+        hours += 1
+        loft = loft.at(hour(hours))
+      }
+      :play(move) => loft.make(move, edit served) catch _ {}
+      :bottle(source, count) => loft.fill_bottles(source, count) catch _ {}
+      :pour(into, listing) => loft.check_pouring(
+        into,
+        listing.map(back => BottleNumber(max(loft.cellar.bottles_made + 2 - back, 1))),
+      )
+    }
+
+    for harvest, drops in loft.all_in_barrels().parts {
+      expect harvest == loft.season or drops <= always_in_wood.drops_of(harvest)
+    }
+
+    expect loft.everything_poured_together() == loft.cellar.pressed
+    numbers = (loft.cellar.rack + loft.journal.past_labels).map(label => Int(label.number))
+    expect numbers.sorted() == List.filled_by(loft.cellar.bottles_made, at => at + 1)
   }
 }
