@@ -62,10 +62,11 @@ youngest drop. So give the hand only your youngest barrel to press into.
 | `POST /barrels` | `wood` | Buys a barrel of `oak`, `chestnut`, `acacia` or `juniper` |
 | `POST /barrels/:number/fill` | `liters`, or `{}` for all that fits | Presses this season's fruit |
 | `POST /barrels/:number/bottle` | `bottles`, a count | Bottles by hand |
+| `POST /barrels/:number/pour` | `bottles`, a list of numbers | Pours this season's bottles into any barrel, for free |
 | `POST /standing-orders` | `barrels`, `bottles`, `every_seasons` | Leaves a standing order |
 | `DELETE /standing-orders/:number` | | Cancels one |
 | `GET /bottles` | | The bottles on your rack |
-| `GET /bottles/:number` | | Every harvest in a bottle, even after it's sold |
+| `GET /bottles/:number` | | Every harvest in a bottle, even after it's sold or poured |
 | `GET /shop` | | The open orders, each with your best bottles for it |
 | `POST /shop/:number/fill` | `bottles`, a list of numbers | Fills an order |
 | `POST /market` | `bottles`, a list of numbers | Sells any bottles cheaply |
@@ -78,6 +79,23 @@ youngest drop. So give the hand only your youngest barrel to press into.
 Bottles, records and harvests are listed newest first. Pass `limit`, up to 200, and a page's `next`
 as `before`. A refusal has a code and a sentence, as in `{"error": "too_young", "message": "…"}`.
 Send an `Idempotency-Key` header to make a move safe to retry.
+
+Pouring takes back spare bottles, or mixes two barrels, and answers with the barrel. **Pour a bottle
+in the season that it was filled.** Vinegar doesn't age in glass, so an older bottle would come out
+of the barrel looking older than it is. It's all or nothing, and the first of these that applies
+refuses it:
+
+| Refusal | |
+|-|-|
+| 400 `bad_request` | `bottles` isn't a list of 1 to 200 bottle numbers |
+| 404 `no_such_barrel` | You don't have that barrel |
+| 400 `listed_twice` | A number is listed twice |
+| 409 `not_on_rack` | A bottle isn't on your rack, as when it's been sold or poured |
+| 409 `barrel_too_full` | The barrel would go over 30 liters |
+| 409 `bottled_earlier` | A bottle was filled in an earlier season |
+
+As with any move, you get 401 without a good token, 404 `not_found` if `:number` isn't a number from
+1 up, and 429 if too many of your requests are waiting.
 
 The hand works at each turn of the season, after your standing orders. Only `seasons` is required.
 

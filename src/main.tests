@@ -28,6 +28,7 @@ test "anyone can read about the fruits and the woods" with scenarios {
       and page.text_at("fruits.2.ripe_in") == "autumn"
     expect page.text_at("woods.0.adds") == "vanilla"
     expect page.contains("POST /hand") and page.contains("too young for an age order")
+    expect page.contains("POST /barrels/:number/pour") and page.contains("before the season turns")
   })
 }
 

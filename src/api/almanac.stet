@@ -13,6 +13,8 @@ const advice: List<Text> = [
   "POST /join, and my loft is yours: three barrels that I've kept for years, and an empty one.",
   "See what the village wants at GET /shop. Barrel 1 will please some of them today.",
   "Press each season's fruit into a barrel with POST /barrels/:number/fill.",
+  "Bottled too many, or want to mix two barrels? POST /barrels/:number/pour tips bottles into one.",
+  "Pour before the season turns. Vinegar doesn't age in glass, so older bottles stay out of my wood.",
   "POST /standing-orders, and I'll bottle from your oldest barrel and refill it from the next.",
   "Young vinegar moves one barrel along at each run. For old bottles, have me come seldom.",
   "POST /hand to hire a cellar hand, who presses, fills orders and goes to market for you.",
