@@ -119,14 +119,15 @@ That the game never panics is only tested.
 
 - A new loft has every drop of each harvest in a barrel or evaporated. After each change, every drop
   is still in a barrel, on the rack, booked as sold or evaporated.
-- The stored labels grow by exactly what's booked as sold, harvest by harvest.
+- The stored labels grow by exactly what's booked as sold or poured back, harvest by harvest.
 - A bottle on the rack never changes, and never comes back once it has left. When one that was
-  saved there is sold, its label is stored just as it read.
+  saved there is sold or poured, its label is stored just as it read.
 - Fruit is booked to the season that the clock shows, or to the loft's own if the clock has been set
   back, or to one since the last save in which the hand was told to press. No bottle is dated later
   than the loft's season. The machine's clock is trusted.
-- In a loft that's behind the clock, no standing order is left or canceled, and no hand is hired or
-  dismissed. Nothing is pressed, sold or bought there unless the hand has had a turn.
+- In a loft that's behind the clock, no standing order is left or canceled, no bottle is poured, and
+  no hand is hired or dismissed. Nothing is pressed, sold or bought there unless the hand has had a
+  turn.
 - A shop order that has been filled or has lapsed stays closed.
 - Nothing evaporates unless a season has turned.
 - Players change only their own rows, and stored records and labels stay as they're written for
@@ -155,9 +156,16 @@ and show what they return, is only tested.
 - Bringing a loft up to date partway through an absence leaves its barrels, bottles, coins,
   hand and records exactly as they'd have been. That saving and loading it changes nothing is only
   tested, in drawn games with power cuts.
-- No move evaporates a drop, and none changes the barrels but pressing, bottling and buying one.
+- No move evaporates a drop, and none changes the barrels but pressing, bottling, pouring and buying
+  one.
 - A pressing that's accepted puts the amount that was asked for into its barrel, and never takes a
   harvest past its crop. When one is accepted, and how much "all that fits" is, are only tested.
+- A pouring is accepted exactly if the barrel is there and has the room, and they're different
+  bottles from the rack that were filled this season. So no bottle's vinegar is older for being
+  poured. The barrel gains just what they held, harvest by harvest, and just they leave the rack,
+  never to be sold or poured again. No other barrel or bottle changes, nor do the coins.
+- A refused pouring changes nothing, and neither the hand nor a standing order ever pours a bottle.
+  Which reason a refusal gives and how the flavors mix are only tested, against a plain model.
 - Each bottle, top-up and season's evaporation takes every harvest to within a drop of its share of
   the barrel at that moment, and always some of the youngest. Every bottle of a batch is within two
   drops of its share of the barrel as it was before the batch.

@@ -40,6 +40,10 @@ claim never uses access.writer_for except [visit.play, accounts.join]
 claim never uses Cellar.press except [Loft.fill]
 claim never uses Cellar.sell except [Loft.fill_order, Loft.sell_at_market]
 
+// Only a player's own request pours a bottle back.
+claim never uses Cellar.pour_back except [Loft.pour_back]
+claim never uses Loft.pour_back except [bottles.pour]
+
 // Only leaving removes an account, and `State.rules` keeps a game until its account is gone.
 claim never uses members.remove_account except [accounts.leave]
 

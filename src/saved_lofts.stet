@@ -31,7 +31,8 @@ pub spec fn newly_labeled(
   after.sum_change(before, row => contents_of(row)?.drops_of(harvest) else 0)
 }
 
-// For each harvest, the stored labels grow by just what's booked as sold. The loft holds none back.
+// For each harvest, the stored labels grow by just what's booked as sold or poured back. The loft
+// holds none back.
 spec fn has_labels_for_sales(before: State, after: State, player: Str) -> Bool {
   saved = after.loft_of(player) else return true
   earlier = before.loft_of(player)

@@ -30,6 +30,10 @@ pub fn Bottle.market_price(self) -> Size {
 // flavor.
 pub fn contents_of(bottles: [Bottle]) -> Vinegar {
   require not bottles.is_empty()
+  claim result.blend.volume == bottles.size * bottle_size
+  claim every harvest: Harvest {
+    result.blend.drops_of(harvest) == bottles.sum(emptied => emptied.drops_of(harvest))
+  }
 
   var mixture = Blend.empty()
   for emptied in bottles { mixture.mix_in(emptied.vinegar.blend) }

@@ -23,6 +23,10 @@ pub type Cellar {
   pub readonly pressed: Blend,  // All that has ever come in.
   pub readonly evaporated: Blend,
   pub readonly sold: Blend,  // What's in the bottles that have been sold.
+
+  // What the bottles that were poured back held. It's only a tally, since the barrels have it
+  // again.
+  pub readonly poured_back: Blend = Blend.empty(),
 }
   claim every method { keeps_every_drop(old self, self) }
 
@@ -35,6 +39,7 @@ pub type Cellar {
 
   claim every method { keeps_its_bottles(old self, self) }
   claim every method except [sell] { identical(@sold, old @sold) }
+  claim every method except [pour_back] { identical(@poured_back, old @poured_back) }
   claim every method except [press] { identical(@pressed, old @pressed) }
   claim every method except [mature] { identical(@evaporated, old @evaporated) }
   claim every method except [fill_bottles, fill_bottle] { @bottles_made == old @bottles_made }
@@ -281,6 +286,40 @@ pub fn Cellar.sell(edit self, numbers: [BottleNumber]) {
   @rack = kept
 }
 
+// Whether these are different bottles on the rack, which were filled this season and fit the
+// barrel.
+pub spec fn Cellar.may_pour_back(
+  self,
+  into: BarrelIndex,
+  numbers: [BottleNumber],
+  season: Season,
+) -> Bool {
+  into < @barrels.size
+    and @has_on_rack(numbers)
+    and @barrels[into].volume() + 5000 * numbers.size <= 600_000
+    and every racked in @rack { not numbers.has(racked.number) or racked.bottled == season }
+}
+
+// Just these bottles have left the rack, and just this barrel has changed, by what they held.
+pub spec fn is_pouring(
+  before: Cellar,
+  after: Cellar,
+  into: BarrelIndex,
+  numbers: [BottleNumber],
+) -> Bool {
+  emptied = before.rack.filter(racked => numbers.has(racked.number))
+  identical(after.rack, before.rack.filter(racked => not numbers.has(racked.number)))
+    and into < before.barrels.size
+    and after.barrels.size == before.barrels.size
+    and every index, cask in before.barrels {
+      index == into or identical(after.barrels[index], cask)
+    }
+    and every harvest: Harvest {
+      after.barrels[into].drops_of(harvest)
+        == before.barrels[into].drops_of(harvest) + emptied.sum(label => label.drops_of(harvest))
+    }
+}
+
 // Empties these bottles into a barrel, and returns their labels.
 pub fn Cellar.pour_back(
   edit self,
@@ -288,6 +327,19 @@ pub fn Cellar.pour_back(
   numbers: BottleNumbers,
   season: Season,
 ) -> List<Bottle> {
+  claim succeeds == (old self).may_pour_back(into, numbers, season)
+  claim if succeeds { is_pouring(old self, self, into, numbers) }
+  claim if fails { identical(self, old self) }
+
+  // What's booked as poured back is just what those bottles held.
+  claim if succeeds {
+    identical(result, (old @rack).filter(racked => numbers.has(racked.number)))
+      and every harvest: Harvest {
+        @poured_back.drops_of(harvest)
+          == (old @poured_back).drops_of(harvest) + result.sum(label => label.drops_of(harvest))
+      }
+  }
+
   room = @barrels.get(into)?.room() else fail Refusal.no_such_barrel
   bottles = @pick(numbers)
   if bottles.size * bottle_size > room { fail Refusal.barrel_too_full }
@@ -295,7 +347,16 @@ pub fn Cellar.pour_back(
   // A barrel's ages go by harvest date, so any season spent in glass would pass for one in wood.
   if bottles.any(racked => racked.bottled != season) { fail Refusal.bottled_earlier }
 
-  @barrels[into].pour_in(bottle.contents_of(bottles))
+  contents = bottle.contents_of(bottles)
+  @barrels[into].pour_in(contents)
+  @poured_back.mix_in(contents.blend)
   @rack.retain(racked => not numbers.has(racked.number))
+  prove every harvest: Harvest {
+    @rack.sum(racked => racked.drops_of(harvest)) + contents.blend.drops_of(harvest)
+      == (old @rack).sum(racked => racked.drops_of(harvest))
+  } by {
+    filter_sum(old @rack, racked => numbers.has(racked.number), racked => racked.drops_of(harvest))
+  }
+
   bottles
 }

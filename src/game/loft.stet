@@ -38,13 +38,23 @@ pub type Loft {
     let_hand_work,
     fill_open_orders,
     sell_surplus,
+    pour_back,
   ] { sells_nothing(old self, self) }
+
+  // Pouring sells nothing either, though it keeps labels. Nothing else pours.
+  claim every method except [pour_back] { identical(@cellar.poured_back, old @cellar.poured_back) }
 
   // No move matures a barrel, and most can't touch one at all.
   claim every method except [mature] { identical(@cellar.evaporated, old @cellar.evaporated) }
-  claim every method except [mature, fill, fill_bottles, buy_barrel, let_hand_work, press_as_told] {
-    identical(@cellar.barrels, old @cellar.barrels)
-  }
+  claim every method except [
+    mature,
+    fill,
+    fill_bottles,
+    pour_back,
+    buy_barrel,
+    let_hand_work,
+    press_as_told,
+  ] { identical(@cellar.barrels, old @cellar.barrels) }
 
   claim every method except [hire, dismiss_hand, let_hand_work] { identical(@hand, old @hand) }
 
@@ -223,9 +233,45 @@ pub fn Loft.fill_bottles(edit self, source: BarrelIndex, count: BottleCount) {
 }
 
 pub fn Loft.pour_back(edit self, into: BarrelIndex, numbers: BottleNumbers) {
+  claim succeeds == (old @cellar).may_pour_back(into, numbers, @season)
+  claim if succeeds {
+    cellar.is_pouring(old @cellar, @cellar, into, numbers)
+      and identical(
+        @journal.past_labels,
+        old @journal.past_labels + (old @cellar.rack).filter(racked => numbers.has(racked.number)),
+      )
+  }
+
+  claim if fails { identical(self, old self) }
+
+  // It's free, and sells nothing.
+  claim identical(self, Loft { ..old self, cellar: @cellar, journal: @journal })
+  claim identical(@cellar.sold, old @cellar.sold)
+
+  // No drop leaves a bottle to count as older than its label says.
+  claim every racked in old @cellar.rack {
+    @season - (racked.vinegar.blend.youngest() else 0) <= racked.youngest_age()
+      or any kept in @cellar.rack { identical(kept, racked) }
+  }
+
   bottles = @cellar.pour_back(into, numbers, @season)
   @journal.note(@season, :poured_back(into, numbers.sorted()))
   @journal.keep_labels(bottles)
+}
+
+// However a loft goes on after a pouring, no list with a poured bottle in it is on the rack, as
+// it has to be to be sold or poured.
+pub proof fn poured_bottle_is_gone_for_good(
+  before: Cellar,
+  poured: Cellar,
+  later: Cellar,
+  into: BarrelIndex,
+  numbers: [BottleNumber],
+  offer: [BottleNumber],
+) {
+  require before.has_on_rack(numbers), cellar.is_pouring(before, poured, into, numbers)
+  require cellar.keeps_its_bottles(before, poured), cellar.keeps_its_bottles(poured, later)
+  claim if any number in offer { numbers.has(number) } { not later.has_on_rack(offer) }
 }
 
 pub fn Loft.leave_standing_order(

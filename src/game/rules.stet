@@ -4,7 +4,9 @@ part of loft
 // Every drop is accounted for, and there are no bottles yet.
 pub spec fn Loft.is_fair_start(self) -> Bool {
   @cellar.bottles_made == 0 and @journal.past_labels.is_empty() and every harvest: Harvest {
-    @cellar.unaccounted(harvest) == 0 and @cellar.sold.drops_of(harvest) == 0
+    @cellar.unaccounted(harvest) == 0
+      and @cellar.sold.drops_of(harvest) == 0
+      and @cellar.poured_back.drops_of(harvest) == 0
   }
 }
 
@@ -20,11 +22,12 @@ pub spec fn follows_untouched(before: Loft, after: Loft) -> Bool {
   follows(before, after) and shows_no_move(before, after) and hands_over(before, after, [])
 }
 
-// While the player makes no move, nothing is pressed or sold except by their hand, and bottles are
-// filled only by standing orders as seasons turn.
+// While the player makes no move, nothing is poured back, nothing is pressed or sold except by
+// their hand, and bottles are filled only by standing orders as seasons turn.
 pub spec fn shows_no_move(before: Loft, after: Loft) -> Bool {
   is_hands_work(before, after)
     and (has_hands_turn(before, after) or shows_no_work(before, after))
+    and identical(after.cellar.poured_back, before.cellar.poured_back)
     and identical(after.standing_orders, before.standing_orders)
     and (after.cellar.bottles_made == before.cellar.bottles_made
       or not before.standing_orders.is_empty())
@@ -129,12 +132,16 @@ spec fn is_sale(before: Loft, after: Loft, numbers: [BottleNumber], earned: Int)
     and after.coins == before.coins + earned
 }
 
-// The drops that are booked as sold, less those on the labels that the loft still holds.
+// The drops that are booked as sold or poured back, less those on the labels that the loft still
+// holds.
 pub spec fn Loft.handed_over(self, harvest: Harvest) -> Int {
-  @cellar.sold.drops_of(harvest) - @journal.past_labels.sum(label => label.drops_of(harvest))
+  @cellar.sold.drops_of(harvest)
+    + @cellar.poured_back.drops_of(harvest)
+    - @journal.past_labels.sum(label => label.drops_of(harvest))
 }
 
-// All that's newly booked as sold is on these labels, or on those that the loft still holds.
+// All that's newly booked as sold or poured back is on these labels, or on those that the loft
+// still holds.
 pub spec fn hands_over(before: Loft, after: Loft, labels: [Bottle]) -> Bool {
   every harvest: Harvest {
     after.handed_over(harvest)

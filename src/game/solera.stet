@@ -115,10 +115,11 @@ spec fn is_only_partly_drawn(before: Cellar, after: Cellar) -> Bool {
 pub fn StandingOrder.run(self, edit stock: Cellar, edit records: Journal, season: Season) {
   claim is_only_partly_drawn(old stock, stock)
 
-  // A run can't press or sell, and keeps to the cellar's rules.
+  // A run can't press, sell or pour a bottle back, and keeps to the cellar's rules.
   claim cellar.keeps_every_drop(old stock, stock) and cellar.keeps_its_bottles(old stock, stock)
   claim cellar.is_bottled_in(old stock, stock, season, season)
   claim identical(stock.pressed, old stock.pressed) and identical(stock.sold, old stock.sold)
+  claim identical(stock.poured_back, old stock.poured_back)
   claim every racked in old stock.rack {
     any kept in stock.rack { identical(kept, racked) }
   }
