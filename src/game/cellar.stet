@@ -354,8 +354,6 @@ pub fn Cellar.pour_back(
   prove every harvest: Harvest {
     @rack.sum(racked => racked.drops_of(harvest)) + contents.blend.drops_of(harvest)
       == (old @rack).sum(racked => racked.drops_of(harvest))
-  } by {
-    filter_sum(old @rack, racked => numbers.has(racked.number), racked => racked.drops_of(harvest))
   }
 
   bottles
