@@ -188,5 +188,6 @@ what another player has done is only tested.
 retries and races.
 
 `slow/heaviest_loft.sh` checks that a player can come back to twelve barrels that were topped up
-every hour for a year and then left, with or without a hand on his longest term. `stet test` doesn't
-run it, so run it after changing what a season does or how a loft is saved.
+every hour for a year and then left, with or without a hand on his longest term, and that a whole
+barrel of such a loft can be poured. `stet test` doesn't run it, so run it after changing what a
+season does or how a loft is saved.

@@ -1,5 +1,6 @@
 // Checks that the player with the heaviest loft can come back to the built server. Its twelve
 // barrels were topped up every hour for a year, and then left for another, with or without a hand.
+// Another player, who never left, pours a whole barrel of it.
 // No server can be played for that long, so this plays the game itself, and writes the loft into
 // the server's data.
 import exec
@@ -160,10 +161,28 @@ fn come_back_to_hand(api: web.Client, left: Loft) {
   if read_history(api, first, last) != shown { panic("what was saved isn't what was shown") }
 }
 
+// `stored` has a full rack, and its second barrel is full too.
+fn pour_a_barrelful(api: web.Client, stored: Loft) {
+  offer = Offer { bottles: stored.cellar.rack.map(racked => Int(racked.number)) }
+  _ = api.post_json<json.RawJson>("/market", json.encode(offer))
+  full = api.get_json<Shown>("/loft").barrels[1]
+  bottling = web.Request { method: "POST", body: :json(`{"bottles":120}`), max_body: 100_000_000 }
+  labels = json.decode<Rack>(api.request("/barrels/2/bottle", bottling).body).bottles
+
+  began = Clock.monotonic()
+  first = stored.cellar.bottles_made + 1
+  pouring = Offer { bottles: List.filled_by(120, at => first + at) }
+  refilled = api.post_json<json.RawJson>("/barrels/2/pour", json.encode(pouring))
+  Log.line("pouring took {(Clock.monotonic() - began).ms()} ms")
+  if refilled != full { panic("the barrel isn't as it was") }
+  if api.get_json<json.RawJson>("/bottles/{first}") != labels[0] { panic("a label has changed") }
+}
+
 fn main() {
   url = settings.url("URL") else panic("URL isn't set")
   var api = web.Client { site: web.site(url), timeout: 60s }, server = start()
   players = ["ann", "bo", "cy", "di", "ed", "flo", "gus"].map(name => join(api, name))
+  pourer = join(api, "hal")
   _ = exec.stop(server, :term, 10s)
 
   game = heaviest_loft(Clock.now())
@@ -179,7 +198,13 @@ fn main() {
 
   for at, player in players { store_loft(player.id, lofts[at]) }
 
+  // This one is a little ahead of the clock, so no season turns between bottling and pouring.
+  current = heaviest_loft(Clock.now() + year + 100h)
+  store_loft(pourer.id, current)
+
   server = start()
+  api.auth = web.bearer_from_secret(copy pourer.token, url)
+  pour_a_barrelful(api, current)
   for at, player in players {
     api.auth = web.bearer_from_secret(copy player.token, url)
     if lofts[at].hand is none {
