@@ -112,80 +112,81 @@ He's shown with those, `works_through`, `working`, and his totals since you hire
 
 ## What's proved
 
-These hold for every call that returns, given that the store and sign-in work as their authors say.
-That the game never panics is only tested.
+The proofs assume that the store and sign-in work as their authors say, and that the machine's clock
+is right. They cover every call that returns. That the game never panics is only tested.
 
-**Of whatever any route or job saves** (src/state.stet, src/saved_lofts.stet):
+**Of every change that the server saves** (src/state.stet, src/saved_lofts.stet):
 
-- A new loft has every drop of each harvest in a barrel or evaporated. After each change, every drop
-  is still in a barrel, on the rack, booked as sold or evaporated.
-- The stored labels grow by exactly what's booked as sold or poured back, harvest by harvest.
-- A bottle on the rack never changes, and never comes back once it has left. When one that was
-  saved there is sold or poured, its label is stored just as it read.
-- Fruit is booked to the season that the clock shows, or to the loft's own if the clock has been set
-  back, or to one since the last save in which the hand was told to press. No bottle is dated later
-  than the loft's season. The machine's clock is trusted.
-- In a loft that's behind the clock, no standing order is left or canceled, no bottle is poured, and
-  no hand is hired or dismissed. Nothing is pressed, sold or bought there unless the hand has had a
-  turn.
+- Every drop of each harvest is in a barrel, on the rack, sold or evaporated, from the start of a
+  game onward.
+- A bottle on the rack never changes, and never comes back once it has left.
+- The stored labels grow by exactly what's sold or poured back, harvest by harvest. A label that's
+  stored under a saved bottle's number reads as it did on the rack. That every sold or poured bottle
+  can be found under its own number is only tested.
+- No loft is moved ahead of the clock, and no bottle is dated later than its loft's season. Fruit is
+  dated that season, or an earlier one in which the hand was told to press.
+- A long absence is saved in stages. One that stops short of the present doesn't change the standing
+  orders, pour a bottle, or hire or dismiss a hand. Nor does it press fruit, sell bottles or change
+  the coins, unless the hand had a turn in it.
 - A shop order that has been filled or has lapsed stays closed.
 - Nothing evaporates unless a season has turned.
-- Players change only their own rows, and stored records and labels stay as they're written for
-  as long as their player has a loft. These two are also checked on every save.
+- Players change only their own games. A stored record or label stays as it was written for as long
+  as its player has a loft. These two are also checked on every save.
 
-Each of those is about one change, so data that was saved by anything else isn't covered. They all
-let a change delete its player's whole game, as leaving has to. That the seasons which a page shows,
-but doesn't save, are the ones that get saved later is only tested. The server may not call
-`skip_proof`. Only the script in slow/ does, to load sample lofts into its own store.
+Those rules all allow a player's whole game to be deleted, as it is when they leave. They don't
+cover data that another program saved, such as the sample lofts that the script in slow/ loads with
+`skip_proof`. The server can't call that.
 
-**Of leaving** (src/main.stet): no route or job but `DELETE /me` removes an account. That a loft
-stays for as long as its account does is checked on every save. That leaving takes the player's own
-password, and that a refused attempt changes nothing, are only tested.
+**Of privacy and leaving** (src/main.stet, src/access.stet):
 
-**Of the game's own functions** (src/game/). That the routes pass them what the player asked for,
-and show what they return, is only tested.
+- A stored loft, record or label can only be read for its owner. That no count or refusal gives away
+  what another player has done is only tested.
+- Only `DELETE /me` removes an account. That a loft stays for as long as its account does is checked
+  on every save. That leaving takes the player's own password, and that a refused attempt changes
+  nothing, are only tested.
+
+**Of the game's own functions** (src/game/). That a request reaches them with the barrel, bottles
+and amount that the player asked for, and that the reply shows what they did, is only tested.
 
 - No bottle leaves the rack for an order if any part of it is under the minimum age, and a bottle
   is only called too young if some part is. A bottle is dated the season that it's filled in.
-- An offer is taken exactly if the order is open, and it's the right number of different bottles
-  from the rack, each of the age, fruit and sharpness that's asked for. That pays at least the
-  listed price, less a tenth if the hand fills it, takes just those bottles and closes just that
-  order. Which fruit a harvest is, how sharp a blend is, the prices and when an order lapses are
-  only tested.
-- The market takes any bottles that are on the rack, and nothing but a sale earns coins.
-- Bringing a loft up to date partway through an absence leaves its barrels, bottles, coins,
-  hand and records exactly as they'd have been. That saving and loading it changes nothing is only
-  tested, in drawn games with power cuts.
-- No move evaporates a drop, and none changes the barrels but pressing, bottling, pouring and buying
-  one.
+- An open order takes an offer exactly if it's the right number of different bottles from the rack,
+  each of the age, fruit and sharpness that's asked for. It takes just those bottles, and just that
+  order closes. It pays at least the listed price, less a tenth if the hand fills it. Which fruit a
+  harvest is, how sharp a blend is and when an order lapses are only tested.
+- The market takes any bottles that are on the rack. None of the player's own moves earns coins but
+  a sale.
+- Bringing a loft up to date partway through an absence leaves its barrels, bottles, coins, hand and
+  records exactly as they'd have been. That saving and loading it changes nothing, and that the
+  seasons which a page shows are the ones that get saved later, are only tested.
+- No move evaporates a drop. The only moves that change the barrels are pressing, bottling, pouring
+  and buying one.
 - A pressing that's accepted puts the amount that was asked for into its barrel, and never takes a
   harvest past its crop. When one is accepted, and how much "all that fits" is, are only tested.
-- A pouring is accepted exactly if the barrel is there and has the room, and they're different
-  bottles from the rack that were filled this season. So no bottle's vinegar is older for being
-  poured. The barrel gains just what they held, harvest by harvest, and just they leave the rack,
-  never to be sold or poured again. No other barrel or bottle changes, nor do the coins.
-- A refused pouring changes nothing, and neither the hand nor a standing order ever pours a bottle.
-  Which reason a refusal gives and how the flavors mix are only tested, against a plain model.
+- A pouring is accepted exactly if the barrel is there and has the room, and the bottles are all
+  different, on the rack and filled this season. So pouring never makes vinegar older.
+- The barrel gains just what the poured bottles held, harvest by harvest. They leave the rack, and
+  can never be sold or poured again. No other barrel or bottle changes, nor do the coins.
+- A refused pouring changes nothing. Which reason it gives is only tested.
 - Each bottle, top-up and season's evaporation takes every harvest to within a drop of its share of
   the barrel at that moment, and always some of the youngest. Every bottle of a batch is within two
   drops of its share of the barrel as it was before the batch.
 - A standing order bottles only from the oldest of its barrels, and never tops one up from an older
-  one, going by their average ages at the start of the run. It never draws a barrel to under 10
-  liters, and fills all the bottles that were ordered as far as that and the rack allow. When it
-  runs, how it breaks a tie, and that it refills each barrel from the next are only tested, against
-  a plain model.
+  one, going by their average ages at the start of the run. It leaves each barrel at least 10
+  liters, or all that it had if that was less. It fills all the bottles that were ordered, as far as
+  that and the rack allow. When it runs, how it breaks a tie, and that it refills each barrel from
+  the next are only tested.
 - However long a player is away, each bottle on the rack that the hand was told to keep stays there,
   unchanged. He presses a fruit only into a barrel that it was named for, and does nothing outside
   his term. A refused hiring changes nothing.
-- He never bottles, and presses and sells only by the player's own moves, so all that's proved of
-  those holds for him. That he does all of his work, which bottles and orders he picks, his exact
-  fee and his totals are only tested, against a plain model.
+- The hand never bottles, and neither he nor a standing order ever pours a bottle back. He presses
+  and sells by the player's own moves, so the rules above for a pressing or a sale bind him too.
+- The hand never lowers the player's coins. That he adds no more than his sales earned is only
+  tested. So is the rest of his work: that he sells only when he's told to, does all that he's told
+  and picks the right bottles and orders, and his exact fee and totals.
 
-A stored loft, record or label can only be read for its owner. That no count or refusal gives away
-what another player has done is only tested.
-
-**Also only tested:** how much evaporates, flavor, what the records say, the JSON, and crashes,
-retries and races.
+**Also only tested:** prices and tips, how much evaporates, flavor and how it mixes, what the
+records say, the JSON, and crashes, retries and races.
 
 `slow/heaviest_loft.sh` checks that a player can come back to twelve barrels that were topped up
 every hour for a year and then left, with or without a hand on his longest term, and that a whole
