@@ -1306,3 +1306,52 @@ test "whatever fails, each bottle is either on the rack or in the barrel, and ke
     expect [1, 2, 3].map(number => ann.get("/bottles/{number}").body) == labels
   })
 }
+
+fn numbers_from(first: Int, last: Int) -> List<Int> {
+  List.filled_by(last - first + 1, at => first + at)
+}
+
+// Bottles 100 from barrel 1 and pours them back, three times over.
+fn pour_three_hundred(player: TestClient) {
+  for first in [1, 101, 201] {
+    bottle_from(player, 1, 100)
+    expect pour(player, 1, numbers_from(first, first + 99)).status() == 200
+  }
+}
+
+test "a player pours at most 400 bottles in a season, whatever is refused, repeated or restarted"
+    with scenarios {
+  with_server(() => {
+    ann = sign_up("ann")
+    pour_three_hundred(ann)
+    bottle_from(ann, 1, 101)
+    before = whole_game(ann)
+    refused = pour(ann, 1, numbers_from(301, 401))
+    expect refusal_in(refused) == "409 poured_enough" and refused.text_at("message").contains("400")
+    expect whole_game(ann) == before and ann.get("/loft").json_at("barrels.0.ml") == "3321.40"
+
+    with_key = ann.with_header("idempotency-key", "the-last-hundred")
+    last = pour(with_key, 1, numbers_from(301, 400))
+    expect last.status() == 200 and last.json_at("ml") == "28321.40"
+    kill()
+    start([])
+    again = pour(with_key, 1, numbers_from(301, 400))
+    expect again.status() == 200 and again.body == last.body
+    expect refusal_in(pour(ann, 4, [401])) == "409 poured_enough"
+
+    bo = sign_up("bo")
+    bottle_from(bo, 1, 1)
+    expect pour(bo, 1, [1]).status() == 200
+
+    // Every other reason comes first, and the bottles can still be sold.
+    bottle_from(ann, 1, 2)
+    expect refusal_in(pour(ann, 4, [1])) == "409 not_on_rack"
+    expect refusal_in(pour(ann, 3, [401, 402, 403])) == "409 barrel_too_full"
+    expect ann.post("/market", `{"bottles":[401]}`).int_at("earned") == 2
+
+    move_clock(1h)
+    expect refusal_in(pour(ann, 4, [402])) == "409 bottled_earlier"
+    bottle_from(ann, 1, 1)
+    expect pour(ann, 4, [404]).json_at("ml") == "250.00"
+  })
+}
