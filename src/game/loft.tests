@@ -400,6 +400,13 @@ test "in any game, the hand does just what he's told, and the drops and the coin
   }
 }
 
+fn Loft.poured_this_season_by_the_records(self) -> Int {
+  @journal.unfiled.sum(record => match record.event {
+    :poured_back(_, numbers) if record.season == @season => numbers.size
+    else => 0
+  })
+}
+
 // Pouring as the ticket and NOTES.md describe it. It shares no code with `Cellar.pour_back`.
 fn Loft.plain_refusal(self, into: BarrelIndex, numbers: [BottleNumber]) -> Refusal? {
   cask = @cellar.barrels.get(into) else return :no_such_barrel
@@ -407,6 +414,7 @@ fn Loft.plain_refusal(self, into: BarrelIndex, numbers: [BottleNumber]) -> Refus
   if numbers.any(number => @cellar.racked(number) is none) { return :not_on_rack }
   if cask.volume() + 5000 * numbers.size > 600_000 { return :barrel_too_full }
   if numbers.any(number => @cellar.racked(number)?.bottled != @season) { return :bottled_earlier }
+  if @poured_this_season_by_the_records() + numbers.size > 400 { return :poured_enough }
   none
 }
 
@@ -482,5 +490,27 @@ test "in any game, pouring does as it's told, and no drop in a barrel has missed
     expect loft.everything_poured_together() == loft.cellar.pressed
     numbers = (loft.cellar.rack + loft.journal.past_labels).map(label => Int(label.number))
     expect numbers.sorted() == List.filled_by(loft.cellar.bottles_made, at => at + 1)
+  }
+}
+
+// The player bottles from one barrel, and tries to pour all that she has filled this season into
+// the same or another. Now and then a season turns first.
+type Batch = Int where 1 <= it <= 110
+type InheritedBarrel = Int where 0 <= it <= 3
+data Round { wait: Few, source: InheritedBarrel, count: Batch, into: InheritedBarrel? }
+type Rounds = List<Round> where 8 <= it.size <= 24
+
+test "in any game, a season's pourings stop at 400 bottles, and no sooner" (rounds: Rounds) {
+  var loft = new_loft(), hours = 0
+  for round in rounds {
+    if round.wait == 12 { hours += 1 }
+    loft = loft.at(hour(hours))
+    loft.fill_bottles(round.source, round.count) catch _ {}
+    fresh = loft.cellar.rack.filter(racked => racked.bottled == loft.season)
+    numbers = BottleNumbers.of(fresh.map(racked => racked.number)) else continue
+    loft.check_pouring(round.into else round.source, numbers)
+
+    // She sells nothing, so no more labels than that are stored for any one season.
+    expect loft.journal.past_labels.count(label => label.bottled == loft.season) <= 400
   }
 }

@@ -20,4 +20,5 @@ pub table Refusal    | status: u16 | message: Literal {
   too_sharp          | 409         | "The vinegar is sharper than was ordered."
   no_hand            | 404         | "You have no cellar hand."
   bottled_earlier    | 409         | "Only bottles that were filled this season can be poured back."
+  poured_enough      | 409         | "You may pour at most 400 bottles in one season."
 }
