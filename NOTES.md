@@ -1,12 +1,7 @@
 # Notes
 
 ## Open questions about the spec
-**Should a bottle from an earlier season be pourable?** The ticket allows any bottle on the rack, but
-that clashes with rule 2. Vinegar doesn't age in the bottle, while a barrel's ages go by harvest
-date. So fresh juice that stood on the rack for ten years would come out of a barrel as ten years
-old, and fill an age order. For now such a pouring is refused, with 409 `bottled_earlier`. To allow
-it, either time in glass has to count as age, or a blend has to keep several ages for one harvest,
-which changes labels, sharpness and how standing orders rank barrels.
+There are none.
 
 ## Rules that must always hold
 1. Every drop of each harvest is in a barrel, in a bottle or evaporated.
@@ -25,6 +20,9 @@ which changes labels, sharpness and how standing orders rank barrels.
 13. A bottle that I've poured can never be sold, or poured again.
 14. Pouring changes no other barrel, no other bottle and none of my coins.
 15. A refused pouring changes nothing in my game.
+16. A bottle from an earlier season can't be poured, so time in glass never passes for age.
+17. I never pour more than 400 bottles in one season, and that limit never refuses a pouring that
+    stays within it.
 
 ## Other rules
 - The preserver only runs the server, and has no powers in the game.
@@ -53,8 +51,11 @@ which changes labels, sharpness and how standing orders rank barrels.
 - A run that's short of vinegar or rack space bottles what it can, says so in the records, and still
   tops up. One whose barrels are all empty records nothing.
 - Bottling by hand is all or nothing, and may empty a barrel.
-- Pouring is free, and all or nothing. Any barrel with room takes any bottles that were filled this
-  season, by me or by a standing order, including those that my hand is to keep. Only I pour.
+- Pouring is free, and all or nothing. Up to the season's limit, any barrel with room takes any
+  bottles that were filled this season, by me or by a standing order, including those that my hand
+  is to keep. Only I pour.
+- Neither a refused pouring nor a repeat under an `Idempotency-Key` counts toward the limit. The
+  count survives a restart, and a game that was saved without one opens with none counted.
 - The barrel gains just what the bottles held, which the books count as in barrels again. Flavors
   mix by volume, as in one top-up. There's one record, with the bottle numbers rising.
 - A poured bottle frees its place on the rack, and its number is never used again.

@@ -82,8 +82,9 @@ Send an `Idempotency-Key` header to make a move safe to retry.
 
 Pouring takes back spare bottles, or mixes two barrels, and answers with the barrel. **Pour a bottle
 in the season that it was filled.** Vinegar doesn't age in glass, so an older bottle would come out
-of the barrel looking older than it is. It's all or nothing, and the first of these that applies
-refuses it:
+of the barrel looking older than it is. **You may pour at most 400 bottles in one season,** counting
+all of your barrels together, and the count starts again when the season turns. A pouring is all or
+nothing, and the first of these that applies refuses it:
 
 | Refusal | |
 |-|-|
@@ -93,6 +94,7 @@ refuses it:
 | 409 `not_on_rack` | A bottle isn't on your rack, as when it's been sold or poured |
 | 409 `barrel_too_full` | The barrel would go over 30 liters |
 | 409 `bottled_earlier` | A bottle was filled in an earlier season |
+| 409 `poured_enough` | It would take you past 400 bottles this season |
 
 As with any move, you get 401 without a good token, 404 `not_found` if `:number` isn't a number from
 1 up, and 429 if too many of your requests are waiting.

@@ -29,6 +29,7 @@ test "anyone can read about the fruits and the woods" with scenarios {
     expect page.text_at("woods.0.adds") == "vanilla"
     expect page.contains("POST /hand") and page.contains("too young for an age order")
     expect page.contains("POST /barrels/:number/pour") and page.contains("before the season turns")
+    expect page.contains("at most 400 bottles in one season")
   })
 }
 
@@ -1353,5 +1354,22 @@ test "a player pours at most 400 bottles in a season, whatever is refused, repea
     expect refusal_in(pour(ann, 4, [402])) == "409 bottled_earlier"
     bottle_from(ann, 1, 1)
     expect pour(ann, 4, [404]).json_at("ml") == "250.00"
+  })
+}
+
+test "when pourings race for the last of a season's limit, just those that fit get through"
+    with scenarios {
+  scenarios.run(main, settings: ["SEASON_SECONDS=31622400"], () => {
+    ann = sign_up("ann")
+    pour_three_hundred(ann)
+    for barrel in [1, 2, 3] { bottle_from(ann, barrel, 50) }
+    replies = simulate(
+      only: [],
+      () => tasks.map_index(3, at => pour(ann, at + 1, numbers_from(301 + 50 * at, 350 + 50 * at))),
+    )
+
+    expect replies.count(reply => reply.status() == 200) == 2
+    expect replies.count(reply => reply.contains("poured_enough")) == 1
+    expect ann.get("/loft").int_at("bottles_on_rack") == 50
   })
 }

@@ -3,6 +3,7 @@ import json { Json }
 import server/http { Anyone }
 import server/verbs { Verbs }
 import /src/game/calendar { Quarter }
+import /src/game/cellar
 import /src/game/orchard { Fruit }
 import /src/game/wood { Note, Wood }
 import ./views { Percent }
@@ -15,6 +16,7 @@ const advice: List<Text> = [
   "Press each season's fruit into a barrel with POST /barrels/:number/fill.",
   "Bottled too many, or want to mix two barrels? POST /barrels/:number/pour tips bottles into one.",
   "Pour before the season turns. Vinegar doesn't age in glass, so older bottles stay out of my wood.",
+  "You may pour at most {cellar.pouring_limit} bottles in one season, counting all your barrels together.",
   "POST /standing-orders, and I'll bottle from your oldest barrel and refill it from the next.",
   "Young vinegar moves one barrel along at each run. For old bottles, have me come seldom.",
   "POST /hand to hire a cellar hand, who presses, fills orders and goes to market for you.",

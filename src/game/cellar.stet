@@ -13,8 +13,15 @@ import ./wood { Flavor, Wood }
 
 pub const rack_size = 200
 
+// The most bottles that may be poured back in one season. Each leaves a label that's stored for
+// good.
+pub const pouring_limit = 400
+
 pub type BottleCount = Int where 1 <= it <= rack_size
 pub type BottleNumbers = List<BottleNumber> where 1 <= it.size <= rack_size
+
+// How many bottles were poured back in the last season that had any.
+pub data PouringCount { season: Season = 0, bottles: Size = 0 }
 
 pub type Cellar {
   pub readonly barrels: List<Barrel>,
@@ -27,6 +34,7 @@ pub type Cellar {
   // What the bottles that were poured back held. It's only a tally, since the barrels have it
   // again.
   pub readonly poured_back: Blend = Blend.empty(),
+  pub readonly pouring_count: PouringCount = PouringCount {},
 }
   claim every method { keeps_every_drop(old self, self) }
 
@@ -286,8 +294,12 @@ pub fn Cellar.sell(edit self, numbers: [BottleNumber]) {
   @rack = kept
 }
 
-// Whether these are different bottles on the rack, which were filled this season and fit the
-// barrel.
+pub fn Cellar.bottles_poured_in(self, season: Season) -> Size {
+  if @pouring_count.season == season { @pouring_count.bottles } else { 0 }
+}
+
+// Whether these are different bottles on the rack, which were filled this season and fit both the
+// barrel and the season's limit.
 pub spec fn Cellar.may_pour_back(
   self,
   into: BarrelIndex,
@@ -298,6 +310,7 @@ pub spec fn Cellar.may_pour_back(
     and @has_on_rack(numbers)
     and @barrels[into].volume() + 5000 * numbers.size <= 600_000
     and every racked in @rack { not numbers.has(racked.number) or racked.bottled == season }
+    and @bottles_poured_in(season) + numbers.size <= 400
 }
 
 // Just these bottles have left the rack, and just this barrel has changed, by what they held.
@@ -346,7 +359,10 @@ pub fn Cellar.pour_back(
 
   // A barrel's ages go by harvest date, so any season spent in glass would pass for one in wood.
   if bottles.any(racked => racked.bottled != season) { fail Refusal.bottled_earlier }
+  count = @bottles_poured_in(season) + bottles.size
+  if count > pouring_limit { fail Refusal.poured_enough }
 
+  @pouring_count = PouringCount { season, bottles: count }
   contents = bottle.contents_of(bottles)
   @barrels[into].pour_in(contents)
   @poured_back.mix_in(contents.blend)
