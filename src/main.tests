@@ -630,6 +630,8 @@ test "leaving with the right password works after a wrong one" with scenarios {
   })
 }
 
+const too_many_guesses = "Too many wrong passwords. Wait a while, and try again."
+
 test "leaving allows only ten wrong guesses in a row, even just after joining" with scenarios {
   with_server(() => {
     ann = ann_with_two_bottles()
@@ -638,7 +640,12 @@ test "leaving allows only ten wrong guesses in a row, even just after joining" w
       expect refusal_in(leave(ann, "wrong guess {guess}")) == "403 bad_password"
     }
 
-    expect refusal_in(leave(ann, "wrong guess 11")) == "429 too_many"
+    for password in ["wrong guess 11", anns_password] {
+      refused = leave(ann, password)
+      expect refusal_in(refused) == "429 too_many" and refused.header("retry-after") != "0"
+      expect refused.text_at("message") == too_many_guesses
+    }
+
     expect game_of(ann) == before
   })
 }
