@@ -650,6 +650,58 @@ test "leaving allows only ten wrong guesses in a row, even just after joining" w
   })
 }
 
+// Whether this has no name from a program in it, such as `Limits.per_name` or `max_body`.
+fn is_plain_english(message: Str) -> Bool {
+  message.words().all(word => not word.has('_') and not word.trim_suffix(".").has('.'))
+}
+
+table Door | method: Str | path: Str {
+  joining  | "POST"      | "/join"
+  logging  | "POST"      | "/login"
+  leaving  | "DELETE"    | "/me"
+}
+
+// Someone sends a wrong password several times at once, and then may pause.
+type BurstSize = Int where 1 <= it <= 16
+data Burst { door: Door, size: BurstSize, pause: u8? }
+type Bursts = List<Burst> where 1 <= it.size <= 4
+
+test "however passwords are guessed, each refusal is in plain English" (bursts: Bursts)
+    with scenarios {
+  with_server(() => {
+    ann = sign_up("ann").with_timeout(2m)
+    for Burst { door, size, pause } in bursts {
+      guess = `{"name":"ann","password":"a wrong guess"}`
+      for reply in tasks.map_index(size, _ => ann.call(door.method, door.path, guess)) {
+        message = reply.text_at("message")
+        expect (message, is_plain_english(message)) == (message, true)
+        if reply.status() != 429 { continue }
+
+        // Too many requests at once isn't the same as too many wrong passwords.
+        expect reply.text_at("error") == "too_many"
+        expect message == too_many_guesses
+          or (door is :leaving and size > 8 and message.contains("too many calls open"))
+      }
+
+      wait(1s * Int(pause else 0))
+    }
+  })
+}
+
+test "logging in tells a guesser to wait in the same words as leaving does" with scenarios {
+  with_server(() => {
+    _ = sign_up("ann")
+    guesser = anonymous().with_timeout(2m)
+    replies =
+      tasks.map_index(60, _ => guesser.post("/login", "name=ann&password=wrong+guess", :form))
+    refused = replies.filter(reply => reply.status() != 401)
+    expect not refused.is_empty()
+    for reply in refused {
+      expect (refusal_in(reply), reply.text_at("message")) == ("429 too_many", too_many_guesses)
+    }
+  })
+}
+
 // What someone who has Ann's token might send in place of her password.
 table Guess   | body: Str {
   no_body     | ""
