@@ -81,7 +81,8 @@ There are none.
   highest number. I get the whole price.
 - Records and labels are kept until the player deletes their account.
 - Leaving with a wrong, empty or missing password gets 403 `bad_password`. After ten wrong guesses
-  in quick succession it gets 429 `too_many` for a while, even with the right password.
+  in quick succession it gets 429 `too_many` for a while, even with the right password. That says
+  "Too many wrong passwords. Wait a while, and try again.", as does a login that's refused for them.
 - A token lasts 30 days. An `Idempotency-Key` lasts one, and a repeat of a move whose reply was over
   1 MiB gets 409 `already_done`.
 - A player may have eight requests open at once, and the next gets 429. Their looks and moves wait

@@ -3,6 +3,7 @@
 // that must always hold, and README.md says what checks each.
 
 import cores
+import error
 import settings
 import system
 import server/auth
@@ -71,6 +72,18 @@ fn sign_in(request: http.SignInRequest) -> auth.SignIn<Text> {
   members.identify_caller(request, database.members())
 }
 
+// The library's refusals for too many wrong passwords name its own settings. Only their words tell
+// them from its other 429s.
+fn error_response(request: http.Request, failure: error.Error) -> http.Response {
+  if failure.status == 429 and failure.public_message().contains("wrong passwords") {
+    plain =
+      error.new(429, "Too many wrong passwords. Wait a while, and try again.", code: "too_many")
+    return http.coded_errors(request, plain)
+  }
+
+  http.coded_errors(request, failure)
+}
+
 // README.md lists the settings.
 fn main() {
   system.private_file_modes()  // so that this machine's other users can't read what it saves
@@ -89,7 +102,7 @@ fn main() {
         port,
         http_config,
         sign_in,
-        http.coded_errors,
+        error_response,
         add_routes,
         store: database.upkeep(),
       )
