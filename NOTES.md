@@ -83,8 +83,10 @@ There are none.
 - Leaving with a wrong, empty or missing password gets 403 `bad_password`. After ten wrong guesses
   in quick succession it gets 429 `too_many` for a while, even with the right password. That says
   "Too many wrong passwords. Wait a while, and try again.", as does a login that's refused for them.
-- A token lasts 30 days. An `Idempotency-Key` lasts one, and a repeat of a move whose reply was over
-  1 MiB gets 409 `already_done`.
+- A token lasts up to 30 days, and a player has at most 20. A login past that ends the least
+  recently used one, and a token that's never been used counts from when it was given.
+- An `Idempotency-Key` lasts a day, and a repeat of a move whose reply was over 1 MiB gets 409
+  `already_done`.
 - A player may have eight requests open at once, and the next gets 429. Their looks and moves wait
   for any move of theirs that's being saved, and get 429 `busy` after 20 seconds of that.
 - There's no further limit on a player's share of the server. The players are one farmhouse's

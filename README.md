@@ -80,6 +80,10 @@ Bottles, records and harvests are listed newest first. Pass `limit`, up to 200, 
 as `before`. A refusal has a code and a sentence, as in `{"error": "too_young", "message": "…"}`.
 Send an `Idempotency-Key` header to make a move safe to retry.
 
+**A token lasts up to 30 days, and you have at most 20.** Joining and each login give you a new one.
+If you already have 20, the least recently used one ends to make room, and gets 401 from then on. One
+that you've never used counts from when you got it. Nothing in your game is lost, so just log in again.
+
 Pouring takes back spare bottles, or mixes two barrels, and answers with the barrel. **Pour a bottle
 in the season that it was filled.** Vinegar doesn't age in glass, so an older bottle would come out
 of the barrel looking older than it is. **You may pour at most 400 bottles in one season,** counting

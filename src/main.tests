@@ -543,6 +543,41 @@ test "leaving takes an old session's password, and erases the player's rows" wit
   })
 }
 
+// Joins, and logs in 19 times.
+fn twenty_tokens(name: Str) -> List<TestClient> {
+  [sign_up(name)] + List.filled_by(19, _ => log_in(name))
+}
+
+fn is_signed_in(player: TestClient) -> Bool {
+  status = player.get("/loft").status()
+  expect status is 200 | 401
+  status == 200
+}
+
+test "a player has 20 tokens, and one more ends the one that's gone longest unused" with scenarios {
+  with_server(() => {
+    expect twenty_tokens("ann").all(is_signed_in)
+
+    his = twenty_tokens("bo") + [log_in("bo")]
+    expect not is_signed_in(his[0]) and his[1..].all(is_signed_in)
+
+    var hers = twenty_tokens("cy")
+    expect is_signed_in(hers[0])
+    hers.push(log_in("cy"))
+    expect is_signed_in(hers[0]) and not is_signed_in(hers[1]) and hers[2..].all(is_signed_in)
+  })
+}
+
+test "a token ends after 30 days, even if it's in use" with scenarios {
+  with_server(() => {
+    ann = sign_up("ann")
+    move_clock(day * 30 - 1m)
+    expect is_signed_in(ann)
+    move_clock(2m)
+    expect not is_signed_in(ann)
+  })
+}
+
 const anns_password = "a long password"
 const bobs_password = "another long password"
 
