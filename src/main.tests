@@ -1467,3 +1467,28 @@ test "when pourings race for the last of a season's limit, just those that fit g
     expect ann.get("/loft").int_at("bottles_on_rack") == 50
   })
 }
+
+// A scene's work takes no time, so a slow disk stands in for a crowd of heavy lofts. This absence
+// is saved in nine stages, which take longer than a request may. The slow script has the real
+// crowd.
+test "a move whose absence there's no time to play out gets busy, and trying again gets through"
+    with scenarios {
+  with_server(() => {
+    ann = sign_up("ann").with_timeout(2m)
+    hire(ann, cherry_and_quince)
+    move_clock(600h + 10m)
+    shown = whole_game(ann)
+    set_disk_fault(:slow(4s))
+    refused = ann.post("/hand", `{"seasons":1}`)
+    expect refusal_in(refused) == "429 busy"
+    expect refused.text_at("message") == "Your loft is still catching up. Try again."
+    expect whole_game(ann) == shown
+
+    // The stages that were saved aren't played again, even after a power cut.
+    power_loss()
+    start([])
+    set_disk_fault(:slow(4s))
+    hire(ann, `{"seasons":1}`)
+    expect ann.get("/loft").int_at("hand.seasons") == 1
+  })
+}
