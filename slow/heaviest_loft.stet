@@ -1,11 +1,12 @@
 // Checks that the player with the heaviest loft can come back to the built server. Its twelve
 // barrels were topped up every hour for a year, and then left for another, with or without a hand.
-// Another player, who never left, pours a whole barrel of it.
+// Another player, who never left, pours a whole barrel of it, and then twelve come back at once.
 // No server can be played for that long, so this plays the game itself, and writes the loft into
 // the server's data.
 import exec
 import json { Json }
 import settings
+import tasks
 import web
 import server/rules
 import server/saved_state
@@ -107,7 +108,8 @@ data Login is Json { name: Text, password: Text = "a long password" }
 data Session is Json { id: Text, token: Text }
 data Rack is Json { bottles: List<json.RawJson> }
 data Offer is Json { bottles: List<Int> }
-data Hired is Json { working: Bool, bottles_sold: Int }
+data Refused is Json { error: Text }
+data Hired is Json { seasons: Int, working: Bool, bottles_sold: Int }
 data ShownHand is Json { hand: Hired, bottles_on_rack: Int }
 data Shown is Json { bottles_on_rack: Int, barrels: List<json.RawJson> }
 
@@ -178,11 +180,29 @@ fn pour_a_barrelful(api: web.Client, stored: Loft) {
   if api.get_json<json.RawJson>("/bottles/{first}") != labels[0] { panic("a label has changed") }
 }
 
+// The player hires a new hand, and tries again for as long as the server is busy.
+fn come_back_in_crowd(api: web.Client) {
+  hiring = web.Request { method: "POST", body: :json(`{"seasons":1}`) }
+  for tries in 1..=20 {
+    :response(reply) = api.send("/hand", hiring) else panic("a hiring got no answer")
+    term = api.get_json<ShownHand>("/loft").hand.seasons
+    if reply.status == 201 and term == 1 { return Log.line("a hiring got through on try {tries}") }
+    if reply.status != 429 or json.decode<Refused>(reply.body).error != "busy" {
+      panic("a hiring was neither made nor refused as busy")
+    }
+
+    if term != 400 { panic("a hiring that got busy was made") }
+  }
+
+  panic("a hiring never got through")
+}
+
 fn main() {
   url = settings.url("URL") else panic("URL isn't set")
   var api = web.Client { site: web.site(url), timeout: 60s }, server = start()
   players = ["ann", "bo", "cy", "di", "ed", "flo", "gus"].map(name => join(api, name))
   pourer = join(api, "hal")
+  crowd = List.filled_by(12, at => join(api, "guest{at}"))
   _ = exec.stop(server, :term, 10s)
 
   game = heaviest_loft(Clock.now())
@@ -197,6 +217,7 @@ fn main() {
   ]
 
   for at, player in players { store_loft(player.id, lofts[at]) }
+  for player in crowd { store_loft(player.id, lofts[2]) }
 
   // This one is a little ahead of the clock, so no season turns between bottling and pouring.
   current = heaviest_loft(Clock.now() + year + 100h)
@@ -213,6 +234,11 @@ fn main() {
       come_back_to_hand(api, lofts[at])
     }
   }
+
+  _ = tasks.map(crowd, player => {
+    auth = web.bearer_from_secret(copy player.token, url)
+    come_back_in_crowd(web.Client { ..api, auth })
+  })
 
   _ = exec.stop(server, :term, 10s)
 }

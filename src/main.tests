@@ -1492,3 +1492,62 @@ test "a move whose absence there's no time to play out gets busy, and trying aga
     expect ann.get("/loft").int_at("hand.seasons") == 1
   })
 }
+
+// Each sync takes up to 40 s, which is more than a whole request has.
+type SyncTime = Int where 1 <= it <= 40
+type CrowdSize = Int where 1 <= it <= 3
+
+table Errand | method: Str | path: Str           | body: Str {
+  rehiring   | "POST"      | "/hand"             | `{"seasons":1}`
+  dismissing | "DELETE"    | "/hand"             | ""
+  bottling   | "POST"      | "/barrels/1/bottle" | `{"bottles":1}`
+  refused    | "POST"      | "/market"           | `{"bottles":[999]}`
+}
+
+fn Errand.run(self, player: TestClient) -> Reply { player.call(@method, @path, @body) }
+
+test "however slow the server, a move is made once or gets busy, and busy changes nothing" (
+  crowd_size: CrowdSize,
+  away: u8,
+  sync_time: SyncTime,
+  errand: Errand,
+) with scenarios {
+  set_time_limit(120s)
+
+  // A season is a day, so that none turns while they wait.
+  scenarios.run(main, settings: ["SEASON_SECONDS=86400"], () => {
+    names = List.filled_by(crowd_size + 1, at => "player{at}")
+    for name in names {
+      player = sign_up(name)
+      _ = player.post("/standing-orders", `{"barrels":[1,4],"bottles":1,"every_seasons":4}`)
+      hire(player, all_round_hand(400))
+    }
+
+    move_clock(day * Int(away) + 1h)
+    players = names.map(name => log_in(name).with_timeout(10m))
+
+    // The first player has the server to herself, and shows what should become of the others.
+    untried = whole_game(players[0])
+    expected = errand.run(players[0])
+    moved = whole_game(players[0])
+
+    set_disk_fault(:slow(1s * sync_time))
+    replies = tasks.map(players[1..], player => errand.run(player))
+    set_disk_fault(:ok)
+    for at, player in players[1..] {
+      var reply = replies[at]
+      if reply.status() == 429 {
+        expect reply.text_at("error") == "busy" and is_same_game(whole_game(player), untried)
+        reply = errand.run(player)
+      }
+
+      expect (reply.status(), reply.body) == (expected.status(), expected.body)
+      expect is_same_game(whole_game(player), moved)
+    }
+  })
+}
+
+// Two players' seasons turn at different moments, and the rest of their pages can be compared.
+fn is_same_game(first: List<Text>, second: List<Text>) -> Bool {
+  first[0].cut_text(`"harvest"`).1 == second[0].cut_text(`"harvest"`).1 and first[1..] == second[1..]
+}
