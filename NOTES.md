@@ -23,6 +23,7 @@ There are none.
 16. A bottle from an earlier season can't be poured, so time in glass never passes for age.
 17. I never pour more than 400 bottles in one season, and that limit never refuses a pouring that
     stays within it.
+18. A move that gets `busy` hasn't been made, and my barrels mature just as if I hadn't tried.
 
 ## Other rules
 - The preserver only runs the server, and has no powers in the game.
@@ -89,5 +90,8 @@ There are none.
   `already_done`.
 - A player may have eight requests open at once, and the next gets 429. Their looks and moves wait
   for any move of theirs that's being saved, and get 429 `busy` after 20 seconds of that.
+- Any move that the server can't begin within 25 seconds gets 429 `busy` too, whether it was playing
+  out its own absence or waiting behind others'. A repeat under an `Idempotency-Key` still gets its
+  first answer, unless it has waited out those 20 seconds or the request's whole 30.
 - There's no further limit on a player's share of the server. The players are one farmhouse's
   customers.

@@ -80,6 +80,17 @@ Bottles, records and harvests are listed newest first. Pass `limit`, up to 200, 
 as `before`. A refusal has a code and a sentence, as in `{"error": "too_young", "message": "…"}`.
 Send an `Idempotency-Key` header to make a move safe to retry.
 
+A move first plays out the seasons that you were away. If many players come back at once, that can
+take longer than a request has.
+
+| Answer | What happened | What to do |
+|-|-|-|
+| 429 `busy` | Your loft is still catching up, or your last move is still being saved. This request's move certainly wasn't made | Send it again. The seasons that were played out stay saved, so trying again gets through |
+| 500, 503 or 504 `unsure` | The server can't tell whether the move was made, as when its disk fails or it's stopped in the middle of saving | Send it again under the same `Idempotency-Key`, and it's made just once. If you sent no key, check your loft and records first |
+
+Keep the same key through every try, since a `busy` says nothing of an earlier try that was `unsure`
+or had no answer. A refusal's `x-partly-done` header only means that some seasons were saved.
+
 **A token lasts up to 30 days, and you have at most 20.** Joining and each login give you a new one.
 If you already have 20, the least recently used one ends to make room, and gets 401 from then on. One
 that you've never used counts from when you got it. Nothing in your game is lost, so just log in again.
@@ -196,5 +207,6 @@ records say, the JSON, and crashes, retries and races.
 
 `slow/heaviest_loft.sh` checks that a player can come back to twelve barrels that were topped up
 every hour for a year and then left, with or without a hand on his longest term, and that a whole
-barrel of such a loft can be poured. `stet test` doesn't run it, so run it after changing what a
+barrel of such a loft can be poured. It also brings twelve such players back at once, who may get
+`busy` but all have to get through. `stet test` doesn't run it, so run it after changing what a
 season does or how a loft is saved.

@@ -51,9 +51,9 @@ claim never uses members.remove_account except [accounts.leave]
 fn add_routes(edit router: http.Router<Text>) {
   accounts.add_routes(edit router)
 
-  // A move's stages may take 40 times this in all. The usual 10 s leaves a slow machine too little
-  // for a hand's longest term in the heaviest loft.
-  router.with(http.Options { cpu: 750ms }, group => {
+  // With a time limit of their own, these routes' `cpu` limits only each stretch of work, and not
+  // the whole of a long absence. Nor does a core then refuse the ninth long look of a crowd.
+  router.with(http.Options { time_limit: 30s, cpu: 750ms }, group => {
     overview.add_routes(edit group)
     barrels.add_routes(edit group)
     books.add_routes(edit group)

@@ -1486,6 +1486,7 @@ test "a move whose absence there's no time to play out gets busy, and trying aga
 
     // The stages that were saved aren't played again, even after a power cut.
     power_loss()
+    set_disk_fault(:ok)
     start([])
     set_disk_fault(:slow(4s))
     hire(ann, `{"seasons":1}`)
@@ -1549,5 +1550,19 @@ test "however slow the server, a move is made once or gets busy, and busy change
 
 // Two players' seasons turn at different moments, and the rest of their pages can be compared.
 fn is_same_game(first: List<Text>, second: List<Text>) -> Bool {
-  first[0].cut_text(`"harvest"`).1 == second[0].cut_text(`"harvest"`).1 and first[1..] == second[1..]
+  first[0].cut_text(`"harvest"`).1 == second[0].cut_text(`"harvest"`).1
+    and first[1..] == second[1..]
+}
+
+test "a repeat of a move that was made gets its answer, even with no time to catch up"
+    with scenarios {
+  scenarios.run(main, settings: ["SEASON_SECONDS=60"], () => {
+    ann = sign_up("ann").with_timeout(2m)
+    first = bottle_one(ann, 1)
+    move_clock(10h)
+    set_disk_fault(:slow(4s))
+    again = bottle_one(ann, 1)
+    expect again.status() == 201 and again.body == first.body
+    expect rack_of(ann) == [1]
+  })
 }
