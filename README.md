@@ -147,6 +147,8 @@ is right. They cover every call that returns. That the game never panics is only
   the coins, unless the hand had a turn in it.
 - A shop order that has been filled or has lapsed stays closed.
 - Nothing evaporates unless a season has turned.
+- A season's count of poured bottles starts at none, rises by just what's poured back in that season,
+  and never goes past 400.
 - Players change only their own games. A stored record or label stays as it was written for as long
   as its player has a loft. These two are also checked on every save.
 
@@ -180,8 +182,9 @@ and amount that the player asked for, and that the reply shows what they did, is
   and buying one.
 - A pressing that's accepted puts the amount that was asked for into its barrel, and never takes a
   harvest past its crop. When one is accepted, and how much "all that fits" is, are only tested.
-- A pouring is accepted exactly if the barrel is there and has the room, and the bottles are all
-  different, on the rack and filled this season. So pouring never makes vinegar older.
+- A pouring is accepted exactly if the barrel is there and has the room, the bottles are all
+  different, on the rack and filled this season, and they keep the season's count within 400. So
+  pouring never makes vinegar older.
 - The barrel gains just what the poured bottles held, harvest by harvest. They leave the rack, and
   can never be sold or poured again. No other barrel or bottle changes, nor do the coins.
 - A refused pouring changes nothing. Which reason it gives is only tested.
@@ -203,7 +206,9 @@ and amount that the player asked for, and that the reply shows what they did, is
   and picks the right bottles and orders, and his exact fee and totals.
 
 **Also only tested:** prices and tips, how much evaporates, flavor and how it mixes, what the
-records say, the JSON, and crashes, retries and races.
+records say, the JSON, tokens, the wording of refusals, and crashes, retries and races. So is that a
+move which gets `busy` hasn't been made, and that trying again gets through. The stages that it did
+save are check-ins, which the proofs above cover.
 
 `slow/heaviest_loft.sh` checks that a player can come back to twelve barrels that were topped up
 every hour for a year and then left, with or without a hand on his longest term, and that a whole

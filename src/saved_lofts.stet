@@ -22,6 +22,13 @@ spec fn is_fairly_played(before: State, after: State, player: Str, now: Moment) 
       or identical(saved.cellar.evaporated, earlier.cellar.evaporated))
 }
 
+// All that's poured back counts toward the limit of the season that it's saved in.
+spec fn keeps_to_pouring_limit(before: State, after: State, player: Str) -> Bool {
+  saved = after.loft_of(player) else return true
+  earlier = before.loft_of(player) else return saved.cellar.pouring_count.bottles == 0
+  cellar.counts_its_pouring(earlier.cellar, saved.cellar, saved.season)
+}
+
 // How many more drops of a harvest the stored labels add up to.
 pub spec fn newly_labeled(
   before: History<Bottle>,

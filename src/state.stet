@@ -6,6 +6,7 @@ import server/saved_state { Tx }
 import server/store
 import ./game/blend { Harvest }
 import ./game/bottle { Bottle }
+import ./game/cellar
 import ./game/journal { Record }
 import ./game/loft { Loft }
 
@@ -67,6 +68,7 @@ pub State is saved_state.Stored {
     // These would be slow to test on every save, so they're only proved. Only tests skip them.
     if not tx.skips_proof {
       proved require is_fairly_played(before, after, tx.user_id, tx.now)
+      proved require keeps_to_pouring_limit(before, after, tx.user_id)
       proved require has_labels_for_sales(before, after, tx.user_id)
       proved require stores_labels_unchanged(before, after, tx.user_id)
     }

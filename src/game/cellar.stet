@@ -47,7 +47,7 @@ pub type Cellar {
 
   claim every method { keeps_its_bottles(old self, self) }
   claim every method except [sell] { identical(@sold, old @sold) }
-  claim every method except [pour_back] { identical(@poured_back, old @poured_back) }
+  claim every method except [pour_back] { pours_nothing(old self, self) }
   claim every method except [press] { identical(@pressed, old @pressed) }
   claim every method except [mature] { identical(@evaporated, old @evaporated) }
   claim every method except [fill_bottles, fill_bottle] { @bottles_made == old @bottles_made }
@@ -74,6 +74,22 @@ pub spec fn keeps_its_bottles(before: Cellar, after: Cellar) -> Bool {
   after.bottles_made >= before.bottles_made and every racked in after.rack {
     racked.number > before.bottles_made or any was in before.rack { identical(was, racked) }
   }
+}
+
+pub spec fn pours_nothing(before: Cellar, after: Cellar) -> Bool {
+  identical(after.poured_back, before.poured_back)
+    and identical(after.pouring_count, before.pouring_count)
+}
+
+// The season's count rises by one for each bottleful that's poured back, and not past 400. No later
+// season is charged for it.
+pub spec fn counts_its_pouring(before: Cellar, after: Cellar, season: Season) -> Bool {
+  added = after.bottles_poured_in(season) - before.bottles_poured_in(season)
+  after.poured_back.volume - before.poured_back.volume == 5000 * added
+    and (added == 0 or after.bottles_poured_in(season) <= 400)
+    and every later: Season {
+      later <= season or after.bottles_poured_in(later) <= before.bottles_poured_in(later)
+    }
 }
 
 // Whatever has been pressed is booked to this harvest.
@@ -342,6 +358,7 @@ pub fn Cellar.pour_back(
 ) -> List<Bottle> {
   claim succeeds == (old self).may_pour_back(into, numbers, season)
   claim if succeeds { is_pouring(old self, self, into, numbers) }
+  claim counts_its_pouring(old self, self, season)
   claim if fails { identical(self, old self) }
 
   // What's booked as poured back is just what those bottles held.

@@ -42,7 +42,8 @@ pub type Loft {
   ] { sells_nothing(old self, self) }
 
   // Pouring sells nothing either, though it keeps labels. Nothing else pours.
-  claim every method except [pour_back] { identical(@cellar.poured_back, old @cellar.poured_back) }
+  claim every method except [pour_back] { cellar.pours_nothing(old @cellar, @cellar) }
+  claim every method { cellar.counts_its_pouring(old @cellar, @cellar, @season) }
 
   // No move matures a barrel, and most can't touch one at all.
   claim every method except [mature] { identical(@cellar.evaporated, old @cellar.evaporated) }
@@ -95,6 +96,7 @@ pub fn Loft.inherited(dates: Calendar) -> Loft {
 pub fn Loft.at(take self, now: Moment) -> Loft {
   claim result.season == max(@season, @calendar.season_at(now))
   claim follows_untouched(self, result)
+  claim result.season > @season or identical(result, self)
 
   // Whatever is pressed meanwhile goes into a barrel that its fruit was named for.
   claim before Cellar.press(_, into, harvest, _) {
@@ -160,6 +162,8 @@ pub fn Loft.stage_toward(self, now: Moment) -> Moment? {
       none => @is_at_rest() or @calendar.season_at(now) <= @season + @stage_length()
     }
   }
+
+  claim if result is some(partway) { @calendar.season_at(partway) <= @calendar.season_at(now) }
 
   stage = @calendar.end_of(@season + @stage_length() - 1)
   if stage < now and not @is_at_rest() { stage } else { none }

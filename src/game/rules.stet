@@ -3,11 +3,14 @@ part of loft
 
 // Every drop is accounted for, and there are no bottles yet.
 pub spec fn Loft.is_fair_start(self) -> Bool {
-  @cellar.bottles_made == 0 and @journal.past_labels.is_empty() and every harvest: Harvest {
-    @cellar.unaccounted(harvest) == 0
-      and @cellar.sold.drops_of(harvest) == 0
-      and @cellar.poured_back.drops_of(harvest) == 0
-  }
+  @cellar.bottles_made == 0
+    and @cellar.pouring_count.bottles == 0
+    and @journal.past_labels.is_empty()
+    and every harvest: Harvest {
+      @cellar.unaccounted(harvest) == 0
+        and @cellar.sold.drops_of(harvest) == 0
+        and @cellar.poured_back.drops_of(harvest) == 0
+    }
 }
 
 pub spec fn follows(before: Loft, after: Loft) -> Bool {
@@ -27,7 +30,7 @@ pub spec fn follows_untouched(before: Loft, after: Loft) -> Bool {
 pub spec fn shows_no_move(before: Loft, after: Loft) -> Bool {
   is_hands_work(before, after)
     and (has_hands_turn(before, after) or shows_no_work(before, after))
-    and identical(after.cellar.poured_back, before.cellar.poured_back)
+    and cellar.pours_nothing(before.cellar, after.cellar)
     and identical(after.standing_orders, before.standing_orders)
     and (after.cellar.bottles_made == before.cellar.bottles_made
       or not before.standing_orders.is_empty())
