@@ -92,8 +92,9 @@ Keep the same key through every try, since a `busy` says nothing of an earlier t
 or had no answer. A refusal's `x-partly-done` header only means that some seasons were saved.
 
 **A token lasts up to 30 days, and you have at most 20.** Joining and each login give you a new one.
-If you already have 20, the least recently used one ends to make room, and gets 401 from then on. One
-that you've never used counts from when you got it. Nothing in your game is lost, so just log in again.
+If you already have 20, the least recently used one ends to make room, and gets 401 from then on.
+One that you've never used counts from when you got it. Nothing in your game is lost, so just log in
+again.
 
 Pouring takes back spare bottles, or mixes two barrels, and answers with the barrel. **Pour a bottle
 in the season that it was filled.** Vinegar doesn't age in glass, so an older bottle would come out
@@ -147,8 +148,8 @@ is right. They cover every call that returns. That the game never panics is only
   the coins, unless the hand had a turn in it.
 - A shop order that has been filled or has lapsed stays closed.
 - Nothing evaporates unless a season has turned.
-- A season's count of poured bottles starts at none, rises by just what's poured back in that season,
-  and never goes past 400.
+- A season's count of poured bottles starts at none, rises by just what's poured back in that
+  season, and never goes past 400.
 - Players change only their own games. A stored record or label stays as it was written for as long
   as its player has a loft. These two are also checked on every save.
 
