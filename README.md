@@ -6,6 +6,9 @@ pass, vinegar evaporates and each wood adds its flavor. You come back to the cel
 shop orders for a certain sharpness, fruit or minimum age. A hired cellar hand can press and sell
 while you're gone.
 
+A farmhouse preserver runs the server for her customers, and has no powers in the game. Each game
+begins in the spring of year 7. A barrel holds 30 liters, a bottle 250 ml, and your rack 200 bottles.
+
 ## Running it
 
     stet build
@@ -21,6 +24,9 @@ while you're gone.
 **Keep the machine's clock right,** and check it before you start the server, because the game trusts
 it. A clock that's set ahead can age lofts for good, even if you put it right afterward. One that's
 set back can change bottles and records that a player has only looked at.
+
+The server is meant for one farmhouse's customers, so it gives a player no quota of disk or of CPU
+time. It keeps their records and labels until they delete their account.
 
 ## A first visit
 
