@@ -4,22 +4,14 @@ import tasks
 import server/access_test { Customer }
 import server/request_search
 import server/scenarios {
-  Reply, TestClient, anonymous, as_user, becomes_true, count_files_containing, day, kill,
+  BodyType, Reply, TestClient, anonymous, as_user, becomes_true, count_files_containing, day, kill,
   move_clock, power_loss, set_disk_fault, start, stored_rows, wait,
 }
 import server/two_worlds
 import ./api/hiring { PressingView }
+import ./scenes/helpers { log_in, password_of, send_password, sign_up }
 
-fn with_server(scenario: fn()) { scenarios.run(main, scenario) }
-
-fn sign_up(name: Str) -> TestClient {
-  as_user(name).with_login(anonymous().post("/join", "name={name}&password={name}+password", :form))
-}
-
-fn log_in(name: Str) -> TestClient {
-  as_user(name)
-    .with_login(anonymous().post("/login", "name={name}&password={name}+password", :form))
-}
+fn with_server(settings: [Str] = [], scene: fn()) { scenarios.run(main, settings: settings, scene) }
 
 test "anyone can read about the fruits and the woods" with scenarios {
   with_server(() => {
@@ -477,8 +469,9 @@ fn set_up_customer(name: Str) -> Customer {
   expect owner.post("/hand", busy_hand).status() == 201
 
   // This player shares the owner's password, so that the request can be replayed as the owner.
-  password = "{name} password"
-  expect leave(enter("/join", "{name}-twin", password), password).status() == 204
+  (twin, password) = ("{name}-twin", password_of(name))
+  joined = send_password("/join", twin, password, :json)
+  expect leave(as_user(twin).with_login(joined), password).status() == 204
   Customer { people: [owner], leavers: [(spare, spare.new_request("POST", "/logout", ""))] }
 }
 
@@ -530,16 +523,25 @@ test "nobody else can tell what Ann does in her loft" with scenarios {
 test "leaving takes an old session's password, and erases the player's rows" with scenarios {
   with_server(() => {
     ann = sign_up("ann")
-    id = anonymous().post("/login", "name=ann&password=ann+password", :form).text_at("id")
+    id = send_password("/login", "ann", password_of("ann")).text_at("id")
     _ = ann.post("/barrels/1/bottle", `{"bottles":1}`)
     _ = ann.post("/market", `{"bottles":[1]}`)
     wait(day)
     expect ann.delete("/me").status() == 403
     expect count_files_containing(id) > 0  // Each of her rows has her id in it.
 
-    expect ann.call("DELETE", "/me", `{"password":"ann password"}`).status() == 204
+    expect leave(ann, password_of("ann")).status() == 204
     wait(day * 2)
     expect count_files_containing(id) == 0
+  })
+}
+
+test "joining and logging in take a form or JSON" with scenarios {
+  (joining, logging_in) = (each(BodyType.form, :json), each(BodyType.form, :json))
+  with_server(() => {
+    joined = send_password("/join", "ann", password_of("ann"), joining)
+    logged_in = send_password("/login", "ann", password_of("ann"), logging_in)
+    expect [joined, logged_in].all(reply => is_signed_in(as_user("ann").with_login(reply)))
   })
 }
 
@@ -578,17 +580,8 @@ test "a token ends after 30 days, even if it's in use" with scenarios {
   })
 }
 
-const anns_password = "a long password"
-const bobs_password = "another long password"
-
-// `path` is /join or /login.
-fn enter(path: Str, name: Str, password: Str) -> TestClient {
-  login = json.object().put("name", name).put("password", password).finish()
-  as_user(name).with_login(anonymous().post(path, login))
-}
-
 fn ann_with_two_bottles() -> TestClient {
-  ann = enter("/join", "ann", anns_password)
+  ann = sign_up("ann")
   expect ann.post("/barrels/1/bottle", `{"bottles":2}`).status() == 201
   ann
 }
@@ -638,7 +631,7 @@ test "leaving with a wrong password is refused just after logging in" with scena
   with_server(() => {
     ann = ann_with_two_bottles()
     wait(day)
-    returning = enter("/login", "ann", anns_password)
+    returning = log_in("ann")
     before = game_of(ann)
     expect refusal_in(leave(returning, "the wrong password")) == "403 bad_password"
     expect game_of(ann) == before and game_of(returning) == before
@@ -647,9 +640,9 @@ test "leaving with a wrong password is refused just after logging in" with scena
 
 test "leaving with another player's password is refused" with scenarios {
   with_server(() => {
-    (ann, bob) = (ann_with_two_bottles(), enter("/join", "bob", bobs_password))
+    (ann, bob) = (ann_with_two_bottles(), sign_up("bob"))
     (hers, his) = (game_of(ann), bob.get("/loft").body)
-    expect refusal_in(leave(ann, bobs_password)) == "403 bad_password"
+    expect refusal_in(leave(ann, password_of("bob"))) == "403 bad_password"
     expect game_of(ann) == hers and bob.get("/loft").body == his
   })
 }
@@ -658,10 +651,10 @@ test "leaving with the right password works after a wrong one" with scenarios {
   with_server(() => {
     ann = ann_with_two_bottles()
     expect refusal_in(leave(ann, "the wrong password")) == "403 bad_password"
-    expect leave(ann, anns_password).status() == 204
+    expect leave(ann, password_of("ann")).status() == 204
     expect refusal_in(ann.get("/loft")) == "401 bad_key"
-    login = `{"name":"ann","password":"a long password"}`
-    expect refusal_in(anonymous().post("/login", login)) == "401 bad_password"
+    expect refusal_in(send_password("/login", "ann", password_of("ann"), :json))
+      == "401 bad_password"
   })
 }
 
@@ -675,7 +668,7 @@ test "leaving allows only ten wrong guesses in a row, even just after joining" w
       expect refusal_in(leave(ann, "wrong guess {guess}")) == "403 bad_password"
     }
 
-    for password in ["wrong guess 11", anns_password] {
+    for password in ["wrong guess 11", password_of("ann")] {
       refused = leave(ann, password)
       expect refusal_in(refused) == "429 too_many" and refused.header("retry-after") != "0"
       expect refused.text_at("message") == too_many_guesses
@@ -726,9 +719,7 @@ test "however passwords are guessed, each refusal is in plain English" (bursts: 
 test "logging in tells a guesser to wait in the same words as leaving does" with scenarios {
   with_server(() => {
     _ = sign_up("ann")
-    guesser = anonymous().with_timeout(2m)
-    replies =
-      tasks.map_index(60, _ => guesser.post("/login", "name=ann&password=wrong+guess", :form))
+    replies = tasks.map_index(60, _ => send_password("/login", "ann", "wrong guess"))
     refused = replies.filter(reply => reply.status() != 401)
     expect not refused.is_empty()
     for reply in refused {
@@ -744,11 +735,11 @@ table Guess   | body: Str {
   null        | `{"password":null}`
   empty       | `{"password":""}`
   her_name    | `{"password":"ann"}`
-  bobs        | `{"password":"another long password"}`
-  bobs_login  | `{"name":"bob","password":"another long password"}`
-  cut_short   | `{"password":"a long passwor"}`
-  padded      | `{"password":"a long password "}`
-  capitalized | `{"password":"A long password"}`
+  bobs        | `{"password":"bob password"}`
+  bobs_login  | `{"name":"bob","password":"bob password"}`
+  cut_short   | `{"password":"ann passwor"}`
+  padded      | `{"password":"ann password "}`
+  capitalized | `{"password":"Ann password"}`
 }
 
 type Interlude = clock_ahead(u8) | clock_back(u8) | new_login | restart
@@ -759,13 +750,13 @@ test "whenever it's tried, only a player's own password deletes their game" (att
     with scenarios {
   with_server(() => {
     var ann = ann_with_two_bottles()
-    _ = enter("/join", "bob", bobs_password)
+    _ = sign_up("bob")
     for attempt in attempts {
       // Steps of five minutes keep a season from turning during an attempt.
       match attempt.after {
         some(:clock_ahead(steps)) => move_clock(5m * Int(steps))
         some(:clock_back(steps)) => move_clock(5m * -Int(steps))
-        some(:new_login) => ann = enter("/login", "ann", anns_password)
+        some(:new_login) => ann = log_in("ann")
         some(:restart) => {
           power_loss()
           start([])
@@ -778,19 +769,19 @@ test "whenever it's tried, only a player's own password deletes their game" (att
       expect game_of(ann) == before
     }
 
-    expect leave(ann, anns_password).status() == 204
+    expect leave(ann, password_of("ann")).status() == 204
     expect refusal_in(ann.get("/loft")) == "401 bad_key"
   })
 }
 
 test "leaving at the same moment as another player still takes one's own password" with scenarios {
   with_server(() => {
-    (ann, bob) = (ann_with_two_bottles(), enter("/join", "bob", bobs_password))
+    (ann, bob) = (ann_with_two_bottles(), sign_up("bob"))
     (hers, his, bottled) = simulate(
       only: [],
       () => tasks.all(
-        () => leave(ann, bobs_password),
-        () => leave(bob, bobs_password),
+        () => leave(ann, password_of("bob")),
+        () => leave(bob, password_of("bob")),
         () => bottle_one(ann, 1),
       ),
     )
@@ -1387,7 +1378,7 @@ fn pour_one(client: TestClient, number: Int) -> Reply {
 test "whatever fails, each bottle is either on the rack or in the barrel, and keeps its label"
     with scenarios {
   // A season is long enough here that no fault of the clock turns one.
-  scenarios.run(main, settings: ["SEASON_SECONDS=31622400"], () => {
+  with_server(["SEASON_SECONDS=31622400"], () => {
     ann = sign_up("ann")
     bottle_from(ann, 1, 3)
     labels = [1, 2, 3].map(number => ann.get("/bottles/{number}").body)
@@ -1453,7 +1444,7 @@ test "a player pours at most 400 bottles in a season, whatever is refused, repea
 
 test "when pourings race for the last of a season's limit, just those that fit get through"
     with scenarios {
-  scenarios.run(main, settings: ["SEASON_SECONDS=31622400"], () => {
+  with_server(["SEASON_SECONDS=31622400"], () => {
     ann = sign_up("ann")
     pour_three_hundred(ann)
     for barrel in [1, 2, 3] { bottle_from(ann, barrel, 50) }
@@ -1516,7 +1507,7 @@ test "however slow the server, a move is made once or gets busy, and busy change
   set_time_limit(120s)
 
   // A season is a day, so that none turns while they wait.
-  scenarios.run(main, settings: ["SEASON_SECONDS=86400"], () => {
+  with_server(["SEASON_SECONDS=86400"], () => {
     names = List.filled_by(crowd_size + 1, at => "player{at}")
     for name in names {
       player = sign_up(name)
@@ -1556,7 +1547,7 @@ fn is_same_game(first: List<Text>, second: List<Text>) -> Bool {
 
 test "a repeat of a move that was made gets its answer, even with no time to catch up"
     with scenarios {
-  scenarios.run(main, settings: ["SEASON_SECONDS=60"], () => {
+  with_server(["SEASON_SECONDS=60"], () => {
     ann = sign_up("ann").with_timeout(2m)
     first = bottle_one(ann, 1)
     move_clock(10h)
