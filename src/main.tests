@@ -9,7 +9,10 @@ import server/scenarios {
 }
 import server/two_worlds
 import ./api/hiring { PressingView }
-import ./scenes/helpers { log_in, password_of, send_password, sign_up }
+import ./scenes/helpers {
+  latest_records, log_in, password_of, rack_of, record_count, records_of_hand, refusal_in,
+  send_password, sign_up, whole_game,
+}
 
 fn with_server(settings: [Str] = [], scene: fn()) { scenarios.run(main, settings: settings, scene) }
 
@@ -33,7 +36,7 @@ test "seasons pass from the moment of joining, even while the server is down" wi
     move_clock(5h)
     start([])
     expect ann.get("/loft").json_at("date") == `{"year":8,"season":"summer"}`
-    expect anonymous().get("/loft").status() == 401
+    expect refusal_in(anonymous().get("/loft")) == "401 bad_key"
   })
 }
 
@@ -68,12 +71,12 @@ test "a barrel is filled from the season's harvest, and matures" with scenarios 
 test "a fill that's refused says why, and changes nothing" with scenarios {
   with_server(() => {
     ann = sign_up("ann")
-    before = ann.get("/loft").body
-    expect ann.post("/barrels/1/fill", `{"liters":10}`).text_at("error") == "barrel_too_full"
-    expect ann.post("/barrels/5/fill", `{}`).status() == 404
-    expect ann.post("/barrels/0/fill", `{}`).status() == 404
-    expect ann.post("/barrels/4/fill", `{"liters":0}`).status() == 400
-    expect ann.get("/loft").body == before
+    before = whole_game(ann)
+    expect refusal_in(ann.post("/barrels/1/fill", `{"liters":10}`)) == "409 barrel_too_full"
+    expect refusal_in(ann.post("/barrels/5/fill", `{}`)) == "404 no_such_barrel"
+    expect refusal_in(ann.post("/barrels/0/fill", `{}`)) == "404 not_found"
+    expect refusal_in(ann.post("/barrels/4/fill", `{"liters":0}`)) == "400 bad_request"
+    expect whole_game(ann) == before
   })
 }
 
@@ -97,7 +100,7 @@ test "a bottle carries its barrel's mixture of years, and doesn't change" with s
 
     move_clock(day)
     expect ann.get("/bottles/1").body == made.json_at("bottles.0")
-    expect ann.get("/bottles/4").status() == 404
+    expect refusal_in(ann.get("/bottles/4")) == "404 not_found"
     expect ann.get("/bottles?limit=2").int_at("next") == 2
     expect ann.get("/bottles?before=2").json_at("bottles") == "[{made.json_at("bottles.0")}]"
   })
@@ -137,7 +140,7 @@ test "a standing order runs on its dates while the player is away, until it's ca
     }
 
     expect ann.delete("/standing-orders/1").status() == 204
-    expect ann.delete("/standing-orders/1").status() == 404
+    expect refusal_in(ann.delete("/standing-orders/1")) == "404 no_such_order"
     move_clock(day)
     expect ann.get("/loft").int_at("bottles_on_rack") == 18
     expect [1, 7, 13].map(number => ann.get("/bottles/{number}").int_at("vinegar.blend.size"))
@@ -179,10 +182,7 @@ test "a player who checks in all the time ends up like one who stays away" with 
     start([])
     move_clock(3h)
     expect ann.get("/loft").int_at("bottles_on_rack") == 18
-    expect ann.get("/loft").json_at("barrels") == bo.get("/loft").json_at("barrels")
-    for path in ["/bottles", "/harvests", "/records"] {
-      expect ann.get(path).body == bo.get(path).body
-    }
+    expect whole_game(ann, except: ["next_season_at"]) == whole_game(bo, except: ["next_season_at"])
   })
 }
 
@@ -288,12 +288,7 @@ fn play_game(opening: Move, game: Game, checks_in: Bool) -> List<Text> {
       }
     }
 
-    shown = ann.get("/loft")
-    for field in ["date", "coins", "barrels"] { told.push(shown.json_at(field)) }
-    if shown.contains("works_through") { told.push(shown.json_at("hand")) }
-    for path in ["/bottles?limit=200", "/bottles/1", "/harvests", "/records?limit=200", "/shop"] {
-      told.push(ann.get(path).body)
-    }
+    told.append(whole_game(ann, except: ["next_season_at", "standing_orders"]))
   })
 
   told
@@ -314,9 +309,9 @@ test "a bottle is sold once, and can still be traced" with scenarios {
     label = ann.post("/barrels/1/bottle", `{"bottles":2}`).json_at("bottles.0")
     _ = ann.post("/barrels/4/fill", `{"liters":1}`)
     _ = ann.post("/barrels/4/bottle", `{"bottles":2}`)
-    expect ann.post("/market", `{"bottles":[1,1]}`).text_at("error") == "listed_twice"
+    expect refusal_in(ann.post("/market", `{"bottles":[1,1]}`)) == "400 listed_twice"
     expect ann.post("/market", `{"bottles":[3,1]}`).body == `{"earned":2,"coins":2}`
-    expect ann.post("/market", `{"bottles":[2,1]}`).text_at("error") == "not_on_rack"
+    expect refusal_in(ann.post("/market", `{"bottles":[2,1]}`)) == "409 not_on_rack"
 
     expect ann.get("/loft").int_at("bottles_on_rack") == 2
     expect ann.get("/bottles/1").body == label
@@ -332,7 +327,7 @@ test "a bottle is sold once, and can still be traced" with scenarios {
 test "coins buy a barrel of any wood" with scenarios {
   with_server(() => {
     ann = sign_up("ann")
-    expect ann.post("/barrels", `{"wood":"juniper"}`).text_at("error") == "not_enough_coins"
+    expect refusal_in(ann.post("/barrels", `{"wood":"juniper"}`)) == "409 not_enough_coins"
     _ = ann.post("/barrels/1/bottle", `{"bottles":100}`)
     _ = ann.post(
       "/market",
@@ -351,11 +346,11 @@ test "an order for a minimum age goes by the youngest part, and by time in wood"
     ann = sign_up("ann")
     early = ann.post("/barrels/1/bottle", `{"bottles":5}`)
     expect early.json_at("bottles.0.vinegar.average_years") == "5.16"
-    expect ann.post("/shop/19/fill", `{"bottles":[1,2,3,4,5]}`).text_at("error") == "too_young"
+    expect refusal_in(ann.post("/shop/19/fill", `{"bottles":[1,2,3,4,5]}`)) == "409 too_young"
 
     move_clock(2h)
     _ = ann.post("/barrels/1/bottle", `{"bottles":5}`)
-    expect ann.post("/shop/19/fill", `{"bottles":[6,7,1,9,10]}`).text_at("error") == "too_young"
+    expect refusal_in(ann.post("/shop/19/fill", `{"bottles":[6,7,1,9,10]}`)) == "409 too_young"
     expect ann.get("/loft").int_at("bottles_on_rack") == 10
     expect ann.get("/shop").json_at("orders.7.suitable_bottles") == "[6,7,8,9,10]"
     expect ann.post("/shop/19/fill", `{"bottles":[6,7,8,9,10]}`).int_at("earned") == 250
@@ -368,19 +363,19 @@ test "an order can be filled in full, once, and only while it's open" with scena
   with_server(() => {
     ann = sign_up("ann")
     _ = ann.post("/barrels/1/bottle", `{"bottles":9}`)
-    expect ann.post("/shop/25/fill", `{"bottles":[1,2,3]}`).status() == 404
-    expect ann.post("/shop/21/fill", `{"bottles":[1]}`).text_at("error") == "wrong_count"
-    expect ann.post("/shop/21/fill", `{"bottles":[1,1]}`).text_at("error") == "listed_twice"
+    expect refusal_in(ann.post("/shop/25/fill", `{"bottles":[1,2,3]}`)) == "404 no_such_order"
+    expect refusal_in(ann.post("/shop/21/fill", `{"bottles":[1]}`)) == "409 wrong_count"
+    expect refusal_in(ann.post("/shop/21/fill", `{"bottles":[1,1]}`)) == "400 listed_twice"
     expect ann.post("/shop/21/fill", `{"bottles":[1,2]}`).status() == 200
 
     move_clock(6h)
-    expect ann.post("/shop/21/fill", `{"bottles":[3,4]}`).text_at("error") == "order_closed"
+    expect refusal_in(ann.post("/shop/21/fill", `{"bottles":[3,4]}`)) == "409 order_closed"
     board = ann.get("/shop")
     expect board.int_at("orders.size") == 23 and board.int_at("orders.22.number") == 7
     expect board.json_at("orders.22.open_through") == ann.get("/loft").json_at("date")
 
     move_clock(1h)
-    expect ann.post("/shop/7/fill", `{"bottles":[3,4,5,6,7]}`).text_at("error") == "order_closed"
+    expect refusal_in(ann.post("/shop/7/fill", `{"bottles":[3,4,5,6,7]}`)) == "409 order_closed"
   })
 }
 
@@ -408,11 +403,12 @@ test "a long absence that's saved in stages comes out as it was shown" with scen
     _ = sign_up("ann").post("/standing-orders", yearly_order)
     move_clock(away)
     ann = log_in("ann")
-    paths = ["/bottles?limit=200", "/harvests", "/records?limit=200", "/records?before=150"]
-    shown = paths.map(path => ann.get(path).body)
+    shown = whole_game(ann, except: ["standing_orders"])
+    early_records = ann.get("/records?before=150").body
     statuses = tasks.map_index(2, _ => ann.delete("/standing-orders/1").status())
     expect statuses.has(204) and statuses.has(404)
-    expect paths.map(path => ann.get(path).body) == shown
+    expect whole_game(ann, except: ["standing_orders"]) == shown
+    expect ann.get("/records?before=150").body == early_records
   })
 }
 
@@ -527,7 +523,7 @@ test "leaving takes an old session's password, and erases the player's rows" wit
     _ = ann.post("/barrels/1/bottle", `{"bottles":1}`)
     _ = ann.post("/market", `{"bottles":[1]}`)
     wait(day)
-    expect ann.delete("/me").status() == 403
+    expect refusal_in(ann.delete("/me")) == "403 bad_password"
     expect count_files_containing(id) > 0  // Each of her rows has her id in it.
 
     expect leave(ann, password_of("ann")).status() == 204
@@ -586,43 +582,30 @@ fn ann_with_two_bottles() -> TestClient {
   ann
 }
 
-fn game_of(player: TestClient) -> List<Text> {
-  ["/loft", "/records", "/bottles/1"].map(path => {
-    page = player.get(path)
-    expect page.status() == 200
-    page.body
-  })
-}
-
 fn leave(player: TestClient, password: Str) -> Reply {
   player.call("DELETE", "/me", json.object().put("password", password).finish())
-}
-
-fn refusal_in(reply: Reply) -> Text {
-  expect reply.status() >= 400
-  "{reply.status()} {reply.text_at("error")}"
 }
 
 test "leaving with a wrong password is refused just after joining" with scenarios {
   with_server(() => {
     ann = ann_with_two_bottles()
-    before = game_of(ann)
+    before = whole_game(ann)
     expect refusal_in(leave(ann, "the wrong password")) == "403 bad_password"
-    expect game_of(ann) == before
+    expect whole_game(ann) == before
 
     kill()
     start([])
-    expect game_of(ann) == before
+    expect whole_game(ann) == before
   })
 }
 
 test "leaving with a missing or empty password is refused" with scenarios {
   with_server(() => {
     ann = ann_with_two_bottles()
-    before = game_of(ann)
+    before = whole_game(ann)
     for body in ["", `{}`, `{"password":""}`] {
       expect refusal_in(ann.call("DELETE", "/me", body)) == "403 bad_password"
-      expect game_of(ann) == before
+      expect whole_game(ann) == before
     }
   })
 }
@@ -632,18 +615,18 @@ test "leaving with a wrong password is refused just after logging in" with scena
     ann = ann_with_two_bottles()
     wait(day)
     returning = log_in("ann")
-    before = game_of(ann)
+    before = whole_game(ann)
     expect refusal_in(leave(returning, "the wrong password")) == "403 bad_password"
-    expect game_of(ann) == before and game_of(returning) == before
+    expect whole_game(ann) == before and whole_game(returning) == before
   })
 }
 
 test "leaving with another player's password is refused" with scenarios {
   with_server(() => {
     (ann, bob) = (ann_with_two_bottles(), sign_up("bob"))
-    (hers, his) = (game_of(ann), bob.get("/loft").body)
+    (hers, his) = (whole_game(ann), whole_game(bob))
     expect refusal_in(leave(ann, password_of("bob"))) == "403 bad_password"
-    expect game_of(ann) == hers and bob.get("/loft").body == his
+    expect whole_game(ann) == hers and whole_game(bob) == his
   })
 }
 
@@ -663,7 +646,7 @@ const too_many_guesses = "Too many wrong passwords. Wait a while, and try again.
 test "leaving allows only ten wrong guesses in a row, even just after joining" with scenarios {
   with_server(() => {
     ann = ann_with_two_bottles()
-    before = game_of(ann)
+    before = whole_game(ann)
     for guess in 1..=10 {
       expect refusal_in(leave(ann, "wrong guess {guess}")) == "403 bad_password"
     }
@@ -674,7 +657,7 @@ test "leaving allows only ten wrong guesses in a row, even just after joining" w
       expect refused.text_at("message") == too_many_guesses
     }
 
-    expect game_of(ann) == before
+    expect whole_game(ann) == before
   })
 }
 
@@ -706,7 +689,7 @@ test "however passwords are guessed, each refusal is in plain English" (bursts: 
         if reply.status() != 429 { continue }
 
         // Too many requests at once isn't the same as too many wrong passwords.
-        expect reply.text_at("error") == "too_many"
+        expect refusal_in(reply) == "429 too_many"
         expect message == too_many_guesses
           or (door is :leaving and size > 8 and message.contains("too many calls open"))
       }
@@ -764,9 +747,9 @@ test "whenever it's tried, only a player's own password deletes their game" (att
         none => {}
       }
 
-      before = game_of(ann)
+      before = whole_game(ann)
       expect refusal_in(ann.call("DELETE", "/me", attempt.guess.body)) == "403 bad_password"
-      expect game_of(ann) == before
+      expect whole_game(ann) == before
     }
 
     expect leave(ann, password_of("ann")).status() == 204
@@ -869,7 +852,7 @@ test "a move that's stuck holds up only its own player, who's told so" with scen
       },
     )
 
-    expect later.0.text_at("error") == "busy" and later.1.status() == 429
+    expect refusal_in(later.0) == "429 busy" and refusal_in(later.1) == "429 busy"
     expect later.2.status() == 200
     expect stuck.status() == 201 and ann.get("/loft").int_at("bottles_on_rack") == 1
   })
@@ -946,30 +929,6 @@ test "a refused hiring leaves the earlier hand, and only his own player can dism
     expect ann.get("/loft").json_at("barrels.3.ml") == "0.00"
     expect not ann.get("/loft").contains("hand") and not ann.get("/records").contains("hand")
   })
-}
-
-// The latest records, oldest first, as in "summer 7: Barrel 1 dried out."
-fn latest_records(player: TestClient, count: Int) -> List<Text> {
-  page = player.get("/records?limit={count}")
-  List
-    .filled_by(page.int_at("records.size"), at => {
-      (season, year) =
-        (page.text_at("records.{at}.date.season"), page.int_at("records.{at}.date.year"))
-      "{season} {year}: {page.text_at("records.{at}.text")}"
-    })
-    .reversed()
-}
-
-fn records_of_hand(player: TestClient) -> List<Text> {
-  latest_records(player, 200).filter(record => record.contains("cellar hand"))
-}
-
-fn record_count(player: TestClient) -> Int { player.get("/records").int_at("records.0.number") }
-
-// The numbers of the bottles on the rack, rising.
-fn rack_of(player: TestClient) -> List<Int> {
-  page = player.get("/bottles?limit=200")
-  List.filled_by(page.int_at("bottles.size"), at => page.int_at("bottles.{at}.number")).reversed()
 }
 
 test "a hand presses the fruits that were named, during his term" with scenarios {
@@ -1186,9 +1145,7 @@ test "whatever fails, a hand's sales are made once, however his player's next mo
 
     // This is long enough that a stage is saved before a move, and well clear of a season's turn.
     move_clock(70h + 30m)
-    paths = ["/records?limit=200", "/bottles", "/bottles/11", "/harvests", "/shop"]
-    shown = paths.map(path => ann.get(path).body)
-    coins = ann.get("/loft").int_at("coins")
+    (shown, label) = (whole_game(ann, except: ["hand"]), ann.get("/bottles/11").body)
     (offered, _, _) = simulate(
       () => tasks.all(
         () => ann.post("/market", `{"bottles":[11]}`),
@@ -1198,19 +1155,13 @@ test "whatever fails, a hand's sales are made once, however his player's next mo
     )
 
     expect offered.end is not :status(200)
-    expect paths.map(path => ann.get(path).body) == shown
-    expect ann.get("/loft").int_at("coins") == coins and rack_of(ann).has(20)
+    expect whole_game(ann, except: ["hand"]) == shown
+    expect ann.get("/bottles/11").body == label and rack_of(ann).has(20)
   })
 }
 
 fn pour(player: TestClient, barrel: Int, bottles: List<Int>) -> Reply {
   player.post("/barrels/{barrel}/pour", json.object().put("bottles", bottles).finish())
-}
-
-fn whole_game(player: TestClient) -> List<Text> {
-  ["/loft", "/bottles?limit=200", "/harvests", "/records", "/shop"].map(
-    path => player.get(path).body
-  )
 }
 
 test "pouring bottles back where they came from leaves just their labels and a record"
@@ -1518,10 +1469,12 @@ test "however slow the server, a move is made once or gets busy, and busy change
     move_clock(day * Int(away) + 1h)
     players = names.map(name => log_in(name).with_timeout(10m))
 
-    // The first player has the server to herself, and shows what should become of the others.
-    untried = whole_game(players[0])
+    // The first player has the server to herself, and shows what should become of the others, but
+    // for the moment that their seasons turn.
+    except: List<Str> = ["next_season_at"]
+    untried = whole_game(players[0], except)
     expected = errand.run(players[0])
-    moved = whole_game(players[0])
+    moved = whole_game(players[0], except)
 
     set_disk_fault(:slow(1s * sync_time))
     replies = tasks.map(players[1..], player => errand.run(player))
@@ -1529,20 +1482,14 @@ test "however slow the server, a move is made once or gets busy, and busy change
     for at, player in players[1..] {
       var reply = replies[at]
       if reply.status() == 429 {
-        expect reply.text_at("error") == "busy" and is_same_game(whole_game(player), untried)
+        expect refusal_in(reply) == "429 busy" and whole_game(player, except) == untried
         reply = errand.run(player)
       }
 
       expect (reply.status(), reply.body) == (expected.status(), expected.body)
-      expect is_same_game(whole_game(player), moved)
+      expect whole_game(player, except) == moved
     }
   })
-}
-
-// Two players' seasons turn at different moments, and the rest of their pages can be compared.
-fn is_same_game(first: List<Text>, second: List<Text>) -> Bool {
-  first[0].cut_text(`"harvest"`).1 == second[0].cut_text(`"harvest"`).1
-    and first[1..] == second[1..]
 }
 
 test "a repeat of a move that was made gets its answer, even with no time to catch up"

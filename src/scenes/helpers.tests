@@ -23,3 +23,57 @@ pub fn sign_up(name: Str) -> TestClient {
 pub fn log_in(name: Str) -> TestClient {
   as_user(name).with_login(send_password("/login", name, password_of(name)))
 }
+
+// As in "409 too_young".
+pub fn refusal_in(reply: Reply) -> Text {
+  expect reply.status() >= 400
+  "{reply.status()} {reply.text_at("error")}"
+}
+
+// The numbers of the bottles on the rack, rising.
+pub fn rack_of(player: TestClient) -> List<Int> {
+  page = player.get("/bottles?limit=200")
+  List.filled_by(page.int_at("bottles.size"), at => page.int_at("bottles.{at}.number")).reversed()
+}
+
+// The latest records, oldest first, as in "summer 7: Barrel 1 dried out."
+pub fn latest_records(player: TestClient, count: Int) -> List<Text> {
+  page = player.get("/records?limit={count}")
+  List
+    .filled_by(page.int_at("records.size"), at => {
+      (season, year) =
+        (page.text_at("records.{at}.date.season"), page.int_at("records.{at}.date.year"))
+      "{season} {year}: {page.text_at("records.{at}.text")}"
+    })
+    .reversed()
+}
+
+pub fn record_count(player: TestClient) -> Int { player.get("/records").int_at("records.0.number") }
+
+pub fn records_of_hand(player: TestClient) -> List<Text> {
+  latest_records(player, 200).filter(record => record.contains("cellar hand"))
+}
+
+// All that a player can read of their game, less any of the loft's fields that are in `except`.
+pub fn whole_game(player: TestClient, except: [Str] = []) -> List<Text> {
+  shown = json.parse(page_at(player, "/loft"))
+  var seen = List<Text>()
+  for field in shown.root().entries() {
+    if not except.has(field.name) { seen.push("{field.name}: {field.value.json()}") }
+  }
+
+  for path in ["/bottles?limit=200", "/harvests", "/records?limit=200", "/shop"] {
+    seen.push(page_at(player, path))
+  }
+
+  // With an empty rack, there may never have been a first bottle.
+  has_bottles = shown.at("bottles_on_rack").int() > 0
+  seen.push(if has_bottles { page_at(player, "/bottles/1") } else { player.get("/bottles/1").body })
+  seen
+}
+
+fn page_at(player: TestClient, path: Str) -> Text {
+  page = player.get(path)
+  expect page.status() == 200
+  page.body
+}
