@@ -10,8 +10,9 @@ import server/scenarios {
 import server/two_worlds
 import ./api/hiring { PressingView }
 import ./scenes/helpers {
-  latest_records, log_in, password_of, rack_of, record_count, records_of_hand, refusal_in,
-  send_password, sign_up, whole_game,
+  bottle_from, fill_order, hire, latest_records, leave, leave_standing_order, log_in, numbers_from,
+  password_of, pour, press, rack_of, record_count, records_of_hand, refusal_in, save_loft,
+  sell_at_market, send_password, sign_up, try_bottling, whole_game, with_key,
 }
 
 fn with_server(settings: [Str] = [], scene: fn()) { scenarios.run(main, settings: settings, scene) }
@@ -55,15 +56,15 @@ test "a new length of season applies only to new players" with scenarios {
 test "a barrel is filled from the season's harvest, and matures" with scenarios {
   with_server(() => {
     ann = sign_up("ann")
-    expect ann.post("/barrels/4/fill", `{"liters":10}`).json_at("vinegar.blend")
+    expect press(ann, 4, liters: 10).json_at("vinegar.blend")
       == `[{"harvest":{"year":7,"fruit":"strawberry"},"age_years":0.00,"ml":10000.00}]`
 
     move_clock(1h)
-    mixed = ann.post("/barrels/4/fill", `{"liters":5}`)
+    mixed = press(ann, 4, liters: 5)
     expect mixed.json_at("ml") == "14975.00"
     expect mixed.json_at("vinegar.fruit_percent") == `{"strawberry":66.61,"cherry":33.38}`
     expect mixed.int_at("vinegar.flavor.vanilla") == 1
-    expect ann.post("/barrels/4/fill", `{}`).json_at("ml") == "30000.00"
+    expect press(ann, 4).json_at("ml") == "30000.00"
     expect ann.get("/harvests").json_at("harvests.1.evaporated_ml") == "25.00"
   })
 }
@@ -72,10 +73,10 @@ test "a fill that's refused says why, and changes nothing" with scenarios {
   with_server(() => {
     ann = sign_up("ann")
     before = whole_game(ann)
-    expect refusal_in(ann.post("/barrels/1/fill", `{"liters":10}`)) == "409 barrel_too_full"
-    expect refusal_in(ann.post("/barrels/5/fill", `{}`)) == "404 no_such_barrel"
-    expect refusal_in(ann.post("/barrels/0/fill", `{}`)) == "404 not_found"
-    expect refusal_in(ann.post("/barrels/4/fill", `{"liters":0}`)) == "400 bad_request"
+    expect refusal_in(press(ann, 1, liters: 10)) == "409 barrel_too_full"
+    expect refusal_in(press(ann, 5)) == "404 no_such_barrel"
+    expect refusal_in(press(ann, 0)) == "404 not_found"
+    expect refusal_in(press(ann, 4, liters: 0)) == "400 bad_request"
     expect whole_game(ann) == before
   })
 }
@@ -94,7 +95,7 @@ test "the harvests come in pages, newest first" with scenarios {
 test "a bottle carries its barrel's mixture of years, and doesn't change" with scenarios {
   with_server(() => {
     ann = sign_up("ann")
-    made = ann.post("/barrels/1/bottle", `{"bottles":3}`)
+    made = try_bottling(ann, 1, 3)
     expect [0, 1].map(at => made.int_at("bottles.0.vinegar.blend.{at}.harvest.year")) == [1, 2]
     expect made.json_at("bottles.0.vinegar.youngest_years") == "4.50"
 
@@ -109,13 +110,13 @@ test "a bottle carries its barrel's mixture of years, and doesn't change" with s
 test "records read the same before and after a move saves them" with scenarios {
   with_server(() => {
     ann = sign_up("ann")
-    _ = ann.post("/barrels/4/fill", `{"liters":10}`)
+    _ = press(ann, 4, liters: 10)
     move_clock(3h)
     unsaved = ann.get("/records")
     expect unsaved.int_at("records.size") == 4
     expect unsaved.text_at("records.3.text") == "Pressed 10,000 ml of strawberry into barrel 4."
 
-    _ = ann.post("/barrels/1/bottle", `{"bottles":2}`)
+    bottle_from(ann, 1, 2)
     kill()
     start([])
     latest = ann.get("/records?limit=1")
@@ -125,13 +126,11 @@ test "records read the same before and after a move saves them" with scenarios {
   })
 }
 
-const yearly_order = `{"barrels":[3,1,4,2],"bottles":6,"every_seasons":4}`
-
 test "a standing order runs on its dates while the player is away, until it's canceled"
     with scenarios {
   with_server(() => {
     ann = sign_up("ann")
-    order = ann.post("/standing-orders", yearly_order)
+    order = leave_standing_order(ann, [3, 1, 4, 2], bottles: 6, every_seasons: 4)
     expect order.json_at("oldest_first") == "[1,2,3]"
     expect order.json_at("next_run") == `{"year":8,"season":"spring"}`
     for (away, bottles) in [(3h, 0), (1h, 6), (9h, 18)] {
@@ -151,17 +150,12 @@ test "a standing order runs on its dates while the player is away, until it's ca
 test "a standing order needs barrels of its own" with scenarios {
   with_server(() => {
     ann = sign_up("ann")
-    for (listed, status) in [
-      ("[]", 400),
-      ("[1,1]", 400),
-      ("[5]", 404),
-      ("[1,2]", 201),
-      ("[3,2]", 409),
-      ("[3]", 201),
-    ] {
-      body = `{"bottles":1,"every_seasons":1,"barrels":` + listed + "}"
-      expect ann.post("/standing-orders", body).status() == status
-    }
+    expect refusal_in(leave_standing_order(ann, [])) == "400 bad_request"
+    expect refusal_in(leave_standing_order(ann, [1, 1])) == "400 listed_twice"
+    expect refusal_in(leave_standing_order(ann, [5])) == "404 no_such_barrel"
+    expect leave_standing_order(ann, [1, 2]).status() == 201
+    expect refusal_in(leave_standing_order(ann, [3, 2])) == "409 barrel_in_use"
+    expect leave_standing_order(ann, [3]).status() == 201
   })
 }
 
@@ -169,7 +163,7 @@ test "a player who checks in all the time ends up like one who stays away" with 
   with_server(() => {
     (ann, bo) = (sign_up("ann"), sign_up("bo"))
     for player in [ann, bo] {
-      _ = player.post("/standing-orders", `{"barrels":[1,2,3],"bottles":3,"every_seasons":2}`)
+      _ = leave_standing_order(player, [1, 2, 3], bottles: 3, every_seasons: 2)
     }
 
     for _ in 0..25 {
@@ -198,7 +192,7 @@ table Row   | barrels: List<Int> {
 
 type Move =
   | leave_order(Row, bottles: Few, interval: Few)
-  | fill(InheritedBarrel, Few?)
+  | press(InheritedBarrel, Few?)
   | fill_bottles(InheritedBarrel, Few)
   | serve_customers
   | sell_newest
@@ -217,27 +211,22 @@ type Game = List<Turn> where 2 <= it.size <= 8
 // Returns the replies, leaving out the number of a standing order, since `save_loft` uses those up.
 fn make_move(player: TestClient, move: Move) -> List<Text> {
   match move {
-    :leave_order(row, count, interval) => {
-      order = json.object().put("barrels", row.barrels).put("bottles", count)
-      ["{player.post("/standing-orders", order.put("every_seasons", interval).finish()).status()}"]
-    }
-    :fill(number, liters) => [
-      player.post("/barrels/{number}/fill", json.object().put("liters", liters).finish()).body,
+    :leave_order(row, count, interval) => [
+      "{leave_standing_order(player, row.barrels, count, interval).status()}",
     ]
-    :fill_bottles(number, count) => [
-      player.post("/barrels/{number}/bottle", json.object().put("bottles", count).finish()).body,
-    ]
+    :press(number, liters) => [press(player, number, liters.map(count => Int(count))).body]
+    :fill_bottles(number, count) => [try_bottling(player, number, count).body]
     :serve_customers => {
       board = player.get("/shop")
       List.filled_by(board.int_at("orders.size"), at => {
-        offer = `{"bottles":` + board.json_at("orders.{at}.suitable_bottles") + "}"
-        player.post("/shop/{board.int_at("orders.{at}.number")}/fill", offer).body
+        offer = json.decode<List<Int>>(board.json_at("orders.{at}.suitable_bottles"))
+        fill_order(player, board.int_at("orders.{at}.number"), offer).body
       })
     }
     :sell_newest => {
       rack = player.get("/bottles?limit=1")
       if rack.int_at("bottles.size") == 0 { return [] }
-      [player.post("/market", `{"bottles":[` + rack.json_at("bottles.0.number") + "]}").body]
+      [sell_at_market(player, [rack.int_at("bottles.0.number")]).body]
     }
     :cancel_order => {
       shown = player.get("/loft")
@@ -260,12 +249,6 @@ fn make_move(player: TestClient, move: Move) -> List<Text> {
     :decant(source, count, into) =>
       make_move(player, :fill_bottles(source, count)) + make_move(player, :pour_newest(into, count))
   }
-}
-
-// Makes a move and takes it back.
-fn save_loft(player: TestClient) {
-  idle = player.post("/standing-orders", `{"barrels":[4],"bottles":1,"every_seasons":1}`)
-  expect player.delete("/standing-orders/{idle.int_at("number")}").status() == 204
 }
 
 // Plays a game on a new server, and returns what the player was told.
@@ -306,12 +289,12 @@ test "in any game, checking in between moves changes nothing, even across power 
 test "a bottle is sold once, and can still be traced" with scenarios {
   with_server(() => {
     ann = sign_up("ann")
-    label = ann.post("/barrels/1/bottle", `{"bottles":2}`).json_at("bottles.0")
-    _ = ann.post("/barrels/4/fill", `{"liters":1}`)
-    _ = ann.post("/barrels/4/bottle", `{"bottles":2}`)
-    expect refusal_in(ann.post("/market", `{"bottles":[1,1]}`)) == "400 listed_twice"
-    expect ann.post("/market", `{"bottles":[3,1]}`).body == `{"earned":2,"coins":2}`
-    expect refusal_in(ann.post("/market", `{"bottles":[2,1]}`)) == "409 not_on_rack"
+    label = try_bottling(ann, 1, 2).json_at("bottles.0")
+    _ = press(ann, 4, liters: 1)
+    bottle_from(ann, 4, 2)
+    expect refusal_in(sell_at_market(ann, [1, 1])) == "400 listed_twice"
+    expect sell_at_market(ann, [3, 1]).body == `{"earned":2,"coins":2}`
+    expect refusal_in(sell_at_market(ann, [2, 1])) == "409 not_on_rack"
 
     expect ann.get("/loft").int_at("bottles_on_rack") == 2
     expect ann.get("/bottles/1").body == label
@@ -328,11 +311,8 @@ test "coins buy a barrel of any wood" with scenarios {
   with_server(() => {
     ann = sign_up("ann")
     expect refusal_in(ann.post("/barrels", `{"wood":"juniper"}`)) == "409 not_enough_coins"
-    _ = ann.post("/barrels/1/bottle", `{"bottles":100}`)
-    _ = ann.post(
-      "/market",
-      json.object().put("bottles", List.filled_by(100, at => at + 1)).finish(),
-    )
+    bottle_from(ann, 1, 100)
+    _ = sell_at_market(ann, numbers_from(1, 100))
     expect ann.post("/barrels", `{"wood":"juniper"}`).body
       == `{"number":5,"wood":"juniper","ml":0.00}`
     expect ann.get("/loft").int_at("coins") == 0 and ann.get("/loft").int_at("barrel_price") == 800
@@ -344,16 +324,16 @@ test "coins buy a barrel of any wood" with scenarios {
 test "an order for a minimum age goes by the youngest part, and by time in wood" with scenarios {
   with_server(() => {
     ann = sign_up("ann")
-    early = ann.post("/barrels/1/bottle", `{"bottles":5}`)
+    early = try_bottling(ann, 1, 5)
     expect early.json_at("bottles.0.vinegar.average_years") == "5.16"
-    expect refusal_in(ann.post("/shop/19/fill", `{"bottles":[1,2,3,4,5]}`)) == "409 too_young"
+    expect refusal_in(fill_order(ann, 19, [1, 2, 3, 4, 5])) == "409 too_young"
 
     move_clock(2h)
-    _ = ann.post("/barrels/1/bottle", `{"bottles":5}`)
-    expect refusal_in(ann.post("/shop/19/fill", `{"bottles":[6,7,1,9,10]}`)) == "409 too_young"
+    bottle_from(ann, 1, 5)
+    expect refusal_in(fill_order(ann, 19, [6, 7, 1, 9, 10])) == "409 too_young"
     expect ann.get("/loft").int_at("bottles_on_rack") == 10
     expect ann.get("/shop").json_at("orders.7.suitable_bottles") == "[6,7,8,9,10]"
-    expect ann.post("/shop/19/fill", `{"bottles":[6,7,8,9,10]}`).int_at("earned") == 250
+    expect fill_order(ann, 19, [6, 7, 8, 9, 10]).int_at("earned") == 250
     expect ann.get("/bottles/6").status() == 200
   })
 }
@@ -362,27 +342,27 @@ test "an order for a minimum age goes by the youngest part, and by time in wood"
 test "an order can be filled in full, once, and only while it's open" with scenarios {
   with_server(() => {
     ann = sign_up("ann")
-    _ = ann.post("/barrels/1/bottle", `{"bottles":9}`)
-    expect refusal_in(ann.post("/shop/25/fill", `{"bottles":[1,2,3]}`)) == "404 no_such_order"
-    expect refusal_in(ann.post("/shop/21/fill", `{"bottles":[1]}`)) == "409 wrong_count"
-    expect refusal_in(ann.post("/shop/21/fill", `{"bottles":[1,1]}`)) == "400 listed_twice"
-    expect ann.post("/shop/21/fill", `{"bottles":[1,2]}`).status() == 200
+    bottle_from(ann, 1, 9)
+    expect refusal_in(fill_order(ann, 25, [1, 2, 3])) == "404 no_such_order"
+    expect refusal_in(fill_order(ann, 21, [1])) == "409 wrong_count"
+    expect refusal_in(fill_order(ann, 21, [1, 1])) == "400 listed_twice"
+    expect fill_order(ann, 21, [1, 2]).status() == 200
 
     move_clock(6h)
-    expect refusal_in(ann.post("/shop/21/fill", `{"bottles":[3,4]}`)) == "409 order_closed"
+    expect refusal_in(fill_order(ann, 21, [3, 4])) == "409 order_closed"
     board = ann.get("/shop")
     expect board.int_at("orders.size") == 23 and board.int_at("orders.22.number") == 7
     expect board.json_at("orders.22.open_through") == ann.get("/loft").json_at("date")
 
     move_clock(1h)
-    expect refusal_in(ann.post("/shop/7/fill", `{"bottles":[3,4,5,6,7]}`)) == "409 order_closed"
+    expect refusal_in(fill_order(ann, 7, [3, 4, 5, 6, 7])) == "409 order_closed"
   })
 }
 
 test "when requests race for one order or one bottle, only one is paid" with scenarios {
   with_server(() => {
     ann = sign_up("ann")
-    _ = ann.post("/barrels/1/bottle", `{"bottles":4}`)
+    bottle_from(ann, 1, 4)
     offers = [
       ("/shop/21/fill", `{"bottles":[1,2]}`),
       ("/shop/21/fill", `{"bottles":[3,4]}`),
@@ -400,7 +380,7 @@ test "when requests race for one order or one bottle, only one is paid" with sce
 test "a long absence that's saved in stages comes out as it was shown" with scenarios {
   away = each(200h, day * 20_000)
   with_server(() => {
-    _ = sign_up("ann").post("/standing-orders", yearly_order)
+    _ = leave_standing_order(sign_up("ann"), [3, 1, 4, 2], bottles: 6, every_seasons: 4)
     move_clock(away)
     ann = log_in("ann")
     shown = whole_game(ann, except: ["standing_orders"])
@@ -412,23 +392,21 @@ test "a long absence that's saved in stages comes out as it was shown" with scen
   })
 }
 
-fn bottle_one(client: TestClient, attempt: Int) -> Reply {
-  client.with_header("idempotency-key", "key-{attempt}").post("/barrels/1/bottle", `{"bottles":1}`)
-}
-
 test "whatever fails, an acknowledged bottle is kept and a retry doesn't draw twice"
     with scenarios {
   with_server(() => {
     ann = sign_up("ann")
     move_clock(70h)  // This is long enough that a stage is saved before the move.
-    replies = simulate(() => tasks.map_index(3, attempt => bottle_one(ann, attempt)))
+    replies = simulate(
+      () => tasks.map_index(3, attempt => try_bottling(with_key(ann, "key-{attempt}"), 1, 1))
+    )
     for reply in replies {
       if reply.end is not :status(201) { continue }
       expect ann.get("/bottles/{reply.int_at("bottles.0.number")}").body
         == reply.json_at("bottles.0")
     }
 
-    retries = tasks.map_index(3, attempt => bottle_one(ann, attempt))
+    retries = tasks.map_index(3, attempt => try_bottling(with_key(ann, "key-{attempt}"), 1, 1))
     expect retries.all(reply => reply.status() == 201)
     expect ann.get("/loft").int_at("bottles_on_rack") == 3
   })
@@ -440,11 +418,11 @@ fn stock_rack(owner: TestClient, name: Str) {
   // a different order, or their own bottles couldn't be told from a leak.
   for turn in 0..3 {
     source = (name.size + turn) % 3 + 1
-    expect owner.post("/barrels/{source}/bottle", `{"bottles":6}`).status() == 201
+    bottle_from(owner, source, 6)
   }
 
-  expect owner.post("/standing-orders", yearly_order).status() == 201
-  _ = owner.post("/barrels/1/bottle", `{"bottles":10}`)
+  expect leave_standing_order(owner, [3, 1, 4, 2], bottles: 6, every_seasons: 4).status() == 201
+  bottle_from(owner, 1, 10)
 }
 
 const busy_hand = `{"seasons":9,"press":[{"barrel":4,"fruits":["cherry","apple"]}],`
@@ -455,14 +433,14 @@ const busy_hand = `{"seasons":9,"press":[{"barrel":4,"fruits":["cherry","apple"]
 fn set_up_customer(name: Str) -> Customer {
   (owner, spare) = (sign_up(name), log_in(name))
   stock_rack(owner, name)
-  expect owner.post("/shop/7/fill", `{"bottles":[19,20,21,22,23]}`).status() == 200
-  expect owner.post("/shop/23/fill", `{"bottles":[24,25,26,27]}`).status() == 200
-  expect owner.post("/market", `{"bottles":[28]}`).status() == 200
-  expect owner.post("/barrels/4/pour", `{"bottles":[18]}`).status() == 200
+  expect fill_order(owner, 7, [19, 20, 21, 22, 23]).status() == 200
+  expect fill_order(owner, 23, [24, 25, 26, 27]).status() == 200
+  expect sell_at_market(owner, [28]).status() == 200
+  expect pour(owner, 4, [18]).status() == 200
   expect owner.post("/barrels", `{"wood":"juniper"}`).status() == 201
-  expect owner.post("/hand", `{"seasons":1}`).status() == 201
+  hire(owner, `{"seasons":1}`)
   expect owner.delete("/hand").status() == 204
-  expect owner.post("/hand", busy_hand).status() == 201
+  hire(owner, busy_hand)
 
   // This player shares the owner's password, so that the request can be replayed as the owner.
   (twin, password) = ("{name}-twin", password_of(name))
@@ -483,9 +461,8 @@ fn set_up_with_neighbor(name: Str) -> Customer {
   var customer = set_up_customer(name)
   neighbor = sign_up("{name}-neighbor")
   stock_rack(neighbor, name)
-  expect neighbor.post("/barrels/3/bottle", `{"bottles":100}`).status() == 201
-  offer = json.object().put("bottles", List.filled_by(100, at => at + 29)).finish()
-  expect neighbor.post("/market", offer).int_at("coins") == 200
+  bottle_from(neighbor, 3, 100)
+  expect sell_at_market(neighbor, numbers_from(29, 128)).int_at("coins") == 200
   customer.people.push(neighbor)
   customer
 }
@@ -520,8 +497,8 @@ test "leaving takes an old session's password, and erases the player's rows" wit
   with_server(() => {
     ann = sign_up("ann")
     id = send_password("/login", "ann", password_of("ann")).text_at("id")
-    _ = ann.post("/barrels/1/bottle", `{"bottles":1}`)
-    _ = ann.post("/market", `{"bottles":[1]}`)
+    bottle_from(ann, 1, 1)
+    _ = sell_at_market(ann, [1])
     wait(day)
     expect refusal_in(ann.delete("/me")) == "403 bad_password"
     expect count_files_containing(id) > 0  // Each of her rows has her id in it.
@@ -578,12 +555,8 @@ test "a token ends after 30 days, even if it's in use" with scenarios {
 
 fn ann_with_two_bottles() -> TestClient {
   ann = sign_up("ann")
-  expect ann.post("/barrels/1/bottle", `{"bottles":2}`).status() == 201
+  bottle_from(ann, 1, 2)
   ann
-}
-
-fn leave(player: TestClient, password: Str) -> Reply {
-  player.call("DELETE", "/me", json.object().put("password", password).finish())
 }
 
 test "leaving with a wrong password is refused just after joining" with scenarios {
@@ -765,7 +738,7 @@ test "leaving at the same moment as another player still takes one's own passwor
       () => tasks.all(
         () => leave(ann, password_of("bob")),
         () => leave(bob, password_of("bob")),
-        () => bottle_one(ann, 1),
+        () => try_bottling(with_key(ann, "key-1"), 1, 1),
       ),
     )
 
@@ -778,11 +751,11 @@ test "leaving at the same moment as another player still takes one's own passwor
 test "a bottle that's seen while a move is being saved keeps its label" with scenarios {
   with_server(() => {
     ann = sign_up("ann")
-    _ = ann.post("/standing-orders", `{"barrels":[1],"bottles":1,"every_seasons":1}`)
+    _ = leave_standing_order(ann, [1])
     move_clock(1h - 2s)
     set_disk_fault(:slow(5s))
     (_, seen) = tasks.all(
-      () => ann.post("/barrels/3/bottle", `{"bottles":1}`),
+      () => try_bottling(ann, 3, 1),
       () => {
         wait(3s)
         ann.get("/bottles/1")
@@ -816,12 +789,9 @@ test "no page shows a new season that a move from the last one then rewrites" wi
 
   with_server(() => {
     ann = sign_up("ann")
-    _ = ann.post("/barrels/3/bottle", `{"bottles":101}`)
-    _ = ann.post(
-      "/market",
-      json.object().put("bottles", List.filled_by(100, at => at + 1)).finish(),
-    )
-    _ = ann.post("/standing-orders", `{"barrels":[1],"bottles":1,"every_seasons":1}`)
+    bottle_from(ann, 3, 101)
+    _ = sell_at_market(ann, numbers_from(1, 100))
+    _ = leave_standing_order(ann, [1])
 
     // The move is made before the season turns, and isn't on the disk until after.
     move_clock(away - to_spare)
@@ -845,10 +815,14 @@ test "a move that's stuck holds up only its own player, who's told so" with scen
     (ann, bo) = (sign_up("ann").with_timeout(1m), sign_up("bo"))
     set_disk_fault(:slow(25s))
     (stuck, later) = tasks.all(
-      () => bottle_one(ann, 1),
+      () => try_bottling(with_key(ann, "key-1"), 1, 1),
       () => {
         wait(1s)
-        tasks.all(() => ann.get("/loft"), () => bottle_one(ann, 2), () => bo.get("/loft"))
+        tasks.all(
+          () => ann.get("/loft"),
+          () => try_bottling(with_key(ann, "key-2"), 1, 1),
+          () => bo.get("/loft"),
+        )
       },
     )
 
@@ -859,15 +833,6 @@ test "a move that's stuck holds up only its own player, who's told so" with scen
 }
 
 const cherry_and_quince = `{"seasons":2,"press":[{"barrel":4,"fruits":["cherry","quince"]}]}`
-
-fn hire(player: TestClient, instructions: Str) {
-  expect player.post("/hand", instructions).status() == 201
-}
-
-fn bottle_from(player: TestClient, barrel: Int, count: Int) {
-  body = json.object().put("bottles", count).finish()
-  expect player.post("/barrels/{barrel}/bottle", body).status() == 201
-}
 
 test "a hand is shown with his instructions, until he's replaced" with scenarios {
   with_server(() => {
@@ -977,7 +942,7 @@ test "a hand fills the barrels in the order listed, until the crop is gone" with
 
     shown = ann.get("/loft")
     expect shown.json_at("barrels.0.ml") == "13066.30" and shown.json_at("crop_left_ml") == "0.00"
-    expect refusal_in(ann.post("/barrels/2/fill", `{}`)) == "409 crop_used_up"
+    expect refusal_in(press(ann, 2)) == "409 crop_used_up"
   })
 }
 
@@ -986,8 +951,7 @@ test "a hand presses even if every barrel is dry" with scenarios {
     ann = sign_up("ann")
     for (barrel, count) in [(1, 114), (2, 113), (3, 117)] {
       bottle_from(ann, barrel, count)
-      expect ann.post("/market", json.object().put("bottles", rack_of(ann)).finish()).status()
-        == 200
+      expect sell_at_market(ann, rack_of(ann)).status() == 200
     }
 
     move_clock(42h)
@@ -1032,7 +996,7 @@ test "a hand fills the shop's orders, earliest first, and keeps a tenth" with sc
 
     expect ann.get("/loft").int_at("coins") == 474 and rack_of(ann) == [17, 18, 19, 20]
     expect totals_of_hand(ann) == ["0.00", "4", "16", "474"]
-    expect refusal_in(ann.post("/shop/21/fill", `{"bottles":[17,18]}`)) == "409 order_closed"
+    expect refusal_in(fill_order(ann, 21, [17, 18])) == "409 order_closed"
 
     // His sales can be traced both before and after a move saves them.
     expect ann.get("/bottles/11").body == label
@@ -1063,7 +1027,7 @@ test "a hand skips an order that needs a kept bottle, which its player may still
     hire(ann, `{"seasons":1,"fill_orders":true,"keep":[1,2]}`)
     move_clock(1h)
     expect ann.get("/loft").int_at("coins") == 0 and rack_of(ann) == [1, 2, 3]
-    expect ann.post("/shop/21/fill", `{"bottles":[1,2]}`).int_at("earned") == 60
+    expect fill_order(ann, 21, [1, 2]).int_at("earned") == 60
     expect ann.get("/loft").json_at("hand.keep") == "[1,2]"
     expect totals_of_hand(ann) == ["0.00", "0", "0", "0"]
   })
@@ -1073,7 +1037,7 @@ test "a hand takes the youngest bottles to market, until the rack is down to its
     with scenarios {
   with_server(() => {
     ann = sign_up("ann")
-    _ = ann.post("/barrels/4/fill", `{}`)
+    _ = press(ann, 4)
     for (barrel, count) in [(4, 2), (3, 3), (1, 2)] { bottle_from(ann, barrel, count) }
     hire(ann, `{"seasons":1,"rack_limit":4,"keep":[2]}`)
     move_clock(1h)
@@ -1108,9 +1072,9 @@ test "a hand keeps the first game going for a week, however often his player che
   with_server(() => {
     ann = sign_up("ann")
     bottle_from(ann, 1, 2)
-    _ = ann.post("/shop/21/fill", `{"bottles":[1,2]}`)
-    _ = ann.post("/barrels/4/fill", `{}`)
-    _ = ann.post("/standing-orders", `{"barrels":[1,2,3,4],"bottles":8,"every_seasons":4}`)
+    _ = fill_order(ann, 21, [1, 2])
+    _ = press(ann, 4)
+    _ = leave_standing_order(ann, [1, 2, 3, 4], bottles: 8, every_seasons: 4)
     hire(ann, all_round_hand(168))
     for left in reverse 0..168 {
       move_clock(1h)
@@ -1148,7 +1112,7 @@ test "whatever fails, a hand's sales are made once, however his player's next mo
     (shown, label) = (whole_game(ann, except: ["hand"]), ann.get("/bottles/11").body)
     (offered, _, _) = simulate(
       () => tasks.all(
-        () => ann.post("/market", `{"bottles":[11]}`),
+        () => sell_at_market(ann, [11]),
         () => ann.delete("/hand"),
         () => ann.post("/hand", `{"seasons":1}`),
       )
@@ -1158,10 +1122,6 @@ test "whatever fails, a hand's sales are made once, however his player's next mo
     expect whole_game(ann, except: ["hand"]) == shown
     expect ann.get("/bottles/11").body == label and rack_of(ann).has(20)
   })
-}
-
-fn pour(player: TestClient, barrel: Int, bottles: List<Int>) -> Reply {
-  player.post("/barrels/{barrel}/pour", json.object().put("bottles", bottles).finish())
 }
 
 test "pouring bottles back where they came from leaves just their labels and a record"
@@ -1206,13 +1166,13 @@ test "bottles from two barrels blend in an empty one" with scenarios {
 test "a blend that's made by pouring can fill an order" with scenarios {
   with_server(() => {
     ann = sign_up("ann")
-    _ = ann.post("/barrels/4/fill", `{"liters":1}`)
+    _ = press(ann, 4, liters: 1)
     bottle_from(ann, 1, 4)
     mixed = pour(ann, 4, [1, 2, 3, 4])
     expect mixed.json_at("ml") == "2000.00" and mixed.json_at("vinegar.sharpness") == "4.94"
     bottle_from(ann, 4, 5)
     expect rack_of(ann) == [5, 6, 7, 8, 9]
-    expect ann.post("/shop/2/fill", `{"bottles":[5,6,7,8,9]}`).int_at("earned") == 150
+    expect fill_order(ann, 2, [5, 6, 7, 8, 9]).int_at("earned") == 150
   })
 }
 
@@ -1225,7 +1185,7 @@ test "pouring may fill a barrel to the brim, and no further" with scenarios {
     expect whole_game(ann) == before
     expect pour(ann, 3, [1, 2]).json_at("ml") == "29969.65"
 
-    _ = ann.post("/barrels/4/fill", `{}`)
+    _ = press(ann, 4)
     bottle_from(ann, 4, 1)
     expect pour(ann, 4, [4]).json_at("ml") == "30000.00"
   })
@@ -1239,7 +1199,7 @@ test "a pouring that's refused says why, and changes nothing" with scenarios {
     expect refusal_in(pour(ann, 4, [])) == "400 bad_request"
     expect refusal_in(pour(ann, 5, [])) == "400 bad_request"
     expect refusal_in(pour(ann, 4, [0])) == "400 bad_request"
-    expect refusal_in(pour(ann, 4, List.filled_by(201, at => at + 1))) == "400 bad_request"
+    expect refusal_in(pour(ann, 4, numbers_from(1, 201))) == "400 bad_request"
     expect refusal_in(pour(ann, 5, [1])) == "404 no_such_barrel"
     expect refusal_in(pour(ann, 4, [1, 1])) == "400 listed_twice"
     expect refusal_in(pour(ann, 4, [1, 3])) == "409 not_on_rack"
@@ -1252,19 +1212,19 @@ test "a poured bottle is gone for good, and a retry doesn't pour it again" with 
   with_server(() => {
     ann = sign_up("ann")
     bottle_from(ann, 1, 2)
-    with_key = ann.with_header("idempotency-key", "pouring")
-    first = pour(with_key, 4, [1])
+    retrying = with_key(ann, "pouring")
+    first = pour(retrying, 4, [1])
     kill()
     start([])
-    again = pour(with_key, 4, [1])
+    again = pour(retrying, 4, [1])
     expect again.status() == 200 and again.body == first.body
     expect ann.get("/loft").json_at("barrels.3.ml") == "250.00"
     expect latest_records(ann, 200).filter(record => record.contains("Poured"))
       == ["spring 7: Poured bottle 1 into barrel 4."]
 
     expect refusal_in(pour(ann, 4, [1])) == "409 not_on_rack"
-    expect refusal_in(ann.post("/market", `{"bottles":[1]}`)) == "409 not_on_rack"
-    expect refusal_in(ann.post("/shop/21/fill", `{"bottles":[1,2]}`)) == "409 not_on_rack"
+    expect refusal_in(sell_at_market(ann, [1])) == "409 not_on_rack"
+    expect refusal_in(fill_order(ann, 21, [1, 2])) == "409 not_on_rack"
   })
 }
 
@@ -1289,7 +1249,7 @@ test "time on the rack can't be passed off as age, by pouring and bottling again
   with_server(() => {
     ann = sign_up("ann")
     bottle_from(ann, 1, 5)
-    _ = ann.post("/standing-orders", `{"barrels":[2],"bottles":1,"every_seasons":1}`)
+    _ = leave_standing_order(ann, [2])
     move_clock(2h)
     before = whole_game(ann)
     expect refusal_in(pour(ann, 4, [1, 2, 3, 4, 5])) == "409 bottled_earlier"
@@ -1322,10 +1282,6 @@ test "when requests race to pour or sell one bottle, only one gets it" with scen
   })
 }
 
-fn pour_one(client: TestClient, number: Int) -> Reply {
-  pour(client.with_header("idempotency-key", "pour-{number}"), 4, [number])
-}
-
 test "whatever fails, each bottle is either on the rack or in the barrel, and keeps its label"
     with scenarios {
   // A season is long enough here that no fault of the clock turns one.
@@ -1333,19 +1289,18 @@ test "whatever fails, each bottle is either on the rack or in the barrel, and ke
     ann = sign_up("ann")
     bottle_from(ann, 1, 3)
     labels = [1, 2, 3].map(number => ann.get("/bottles/{number}").body)
-    replies = simulate(() => tasks.map_index(3, at => pour_one(ann, at + 1)))
+    replies =
+      simulate(() => tasks.map_index(3, at => pour(with_key(ann, "pour-{at}"), 4, [at + 1])))
     left = rack_of(ann)
     for at, reply in replies { expect reply.end is not :status(200) or not left.has(at + 1) }
     expect ann.get("/loft").json_at("barrels.3.ml") == "{250 * (3 - left.size)}.00"
 
-    expect tasks.map_index(3, at => pour_one(ann, at + 1)).all(reply => reply.status() == 200)
+    expect tasks
+      .map_index(3, at => pour(with_key(ann, "pour-{at}"), 4, [at + 1]))
+      .all(reply => reply.status() == 200)
     expect ann.get("/loft").json_at("barrels.3.ml") == "750.00" and record_count(ann) == 4
     expect [1, 2, 3].map(number => ann.get("/bottles/{number}").body) == labels
   })
-}
-
-fn numbers_from(first: Int, last: Int) -> List<Int> {
-  List.filled_by(last - first + 1, at => first + at)
 }
 
 // Bottles 100 from barrel 1 and pours them back, three times over.
@@ -1367,12 +1322,12 @@ test "a player pours at most 400 bottles in a season, whatever is refused, repea
     expect refusal_in(refused) == "409 poured_enough" and refused.text_at("message").contains("400")
     expect whole_game(ann) == before and ann.get("/loft").json_at("barrels.0.ml") == "3321.40"
 
-    with_key = ann.with_header("idempotency-key", "the-last-hundred")
-    last = pour(with_key, 1, numbers_from(301, 400))
+    retrying = with_key(ann, "the-last-hundred")
+    last = pour(retrying, 1, numbers_from(301, 400))
     expect last.status() == 200 and last.json_at("ml") == "28321.40"
     kill()
     start([])
-    again = pour(with_key, 1, numbers_from(301, 400))
+    again = pour(retrying, 1, numbers_from(301, 400))
     expect again.status() == 200 and again.body == last.body
     expect refusal_in(pour(ann, 4, [401])) == "409 poured_enough"
 
@@ -1384,7 +1339,7 @@ test "a player pours at most 400 bottles in a season, whatever is refused, repea
     bottle_from(ann, 1, 2)
     expect refusal_in(pour(ann, 4, [1])) == "409 not_on_rack"
     expect refusal_in(pour(ann, 3, [401, 402, 403])) == "409 barrel_too_full"
-    expect ann.post("/market", `{"bottles":[401]}`).int_at("earned") == 2
+    expect sell_at_market(ann, [401]).int_at("earned") == 2
 
     move_clock(1h)
     expect refusal_in(pour(ann, 4, [402])) == "409 bottled_earlier"
@@ -1462,7 +1417,7 @@ test "however slow the server, a move is made once or gets busy, and busy change
     names = List.filled_by(crowd_size + 1, at => "player{at}")
     for name in names {
       player = sign_up(name)
-      _ = player.post("/standing-orders", `{"barrels":[1,4],"bottles":1,"every_seasons":4}`)
+      _ = leave_standing_order(player, [1, 4], bottles: 1, every_seasons: 4)
       hire(player, all_round_hand(400))
     }
 
@@ -1496,10 +1451,10 @@ test "a repeat of a move that was made gets its answer, even with no time to cat
     with scenarios {
   with_server(["SEASON_SECONDS=60"], () => {
     ann = sign_up("ann").with_timeout(2m)
-    first = bottle_one(ann, 1)
+    first = try_bottling(with_key(ann, "key-1"), 1, 1)
     move_clock(10h)
     set_disk_fault(:slow(4s))
-    again = bottle_one(ann, 1)
+    again = try_bottling(with_key(ann, "key-1"), 1, 1)
     expect again.status() == 201 and again.body == first.body
     expect rack_of(ann) == [1]
   })

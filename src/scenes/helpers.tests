@@ -24,6 +24,68 @@ pub fn log_in(name: Str) -> TestClient {
   as_user(name).with_login(send_password("/login", name, password_of(name)))
 }
 
+pub fn leave(player: TestClient, password: Str) -> Reply {
+  player.call("DELETE", "/me", json.object().put("password", password).finish())
+}
+
+// The same player, sending this Idempotency-Key.
+pub fn with_key(player: TestClient, key: Str) -> TestClient {
+  player.with_header("idempotency-key", key)
+}
+
+// With no amount, this presses all that fits.
+pub fn press(player: TestClient, barrel: Int, liters: Int? = none) -> Reply {
+  player.post("/barrels/{barrel}/fill", json.object().put("liters", liters).finish())
+}
+
+pub fn try_bottling(player: TestClient, barrel: Int, count: Int) -> Reply {
+  player.post("/barrels/{barrel}/bottle", json.object().put("bottles", count).finish())
+}
+
+// The same, for a bottling that has to be accepted.
+pub fn bottle_from(player: TestClient, barrel: Int, count: Int) {
+  expect try_bottling(player, barrel, count).status() == 201
+}
+
+pub fn numbers_from(first: Int, last: Int) -> List<Int> {
+  List.filled_by(last - first + 1, at => first + at)
+}
+
+fn listing(bottles: List<Int>) -> Text { json.object().put("bottles", bottles).finish() }
+
+pub fn pour(player: TestClient, barrel: Int, bottles: List<Int>) -> Reply {
+  player.post("/barrels/{barrel}/pour", listing(bottles))
+}
+
+pub fn sell_at_market(player: TestClient, bottles: List<Int>) -> Reply {
+  player.post("/market", listing(bottles))
+}
+
+pub fn fill_order(player: TestClient, order: Int, bottles: List<Int>) -> Reply {
+  player.post("/shop/{order}/fill", listing(bottles))
+}
+
+pub fn leave_standing_order(
+  player: TestClient,
+  barrels: List<Int>,
+  bottles: Int = 1,
+  every_seasons: Int = 1,
+) -> Reply {
+  order = json.object().put("barrels", barrels).put("bottles", bottles)
+  player.post("/standing-orders", order.put("every_seasons", every_seasons).finish())
+}
+
+// The hiring has to be accepted.
+pub fn hire(player: TestClient, instructions: Str) {
+  expect player.post("/hand", instructions).status() == 201
+}
+
+// Makes a move and takes it back, which needs barrel 4 to have no standing order.
+pub fn save_loft(player: TestClient) {
+  idle = leave_standing_order(player, [4])
+  expect player.delete("/standing-orders/{idle.int_at("number")}").status() == 204
+}
+
 // As in "409 too_young".
 pub fn refusal_in(reply: Reply) -> Text {
   expect reply.status() >= 400
