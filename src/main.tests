@@ -1,21 +1,20 @@
 // These tests run the real server on a simulated network, disk and clock.
 import json
 import tasks
-import server/access_test { Customer }
-import server/request_search
 import server/scenarios {
-  BodyType, Reply, TestClient, anonymous, as_user, becomes_true, count_files_containing, day, kill,
-  move_clock, power_loss, set_disk_fault, start, stored_rows, wait,
+  Reply, TestClient, anonymous, day, kill, move_clock, power_loss, set_disk_fault, start, wait,
 }
-import server/two_worlds
 import ./api/hiring { PressingView }
 import ./scenes/helpers {
-  bottle_from, fill_order, hire, latest_records, leave, leave_standing_order, log_in, numbers_from,
-  password_of, pour, press, rack_of, record_count, records_of_hand, refusal_in, save_loft,
-  sell_at_market, send_password, sign_up, try_bottling, whole_game, with_key,
+  all_round_hand, bottle_from, cherry_and_quince, fill_order, fully_instructed, hire,
+  latest_records, leave, leave_standing_order, log_in, numbers_from, password_of, pour, press,
+  rack_of, record_count, records_of_hand, refusal_in, save_loft, sell_at_market, sign_up,
+  try_bottling, whole_game, with_key,
 }
 
-fn with_server(settings: [Str] = [], scene: fn()) { scenarios.run(main, settings: settings, scene) }
+pub fn with_server(settings: [Str] = [], scene: fn()) {
+  scenarios.run(main, settings: settings, scene)
+}
 
 test "anyone can read about the fruits and the woods" with scenarios {
   with_server(() => {
@@ -412,327 +411,10 @@ test "whatever fails, an acknowledged bottle is kept and a retry doesn't draw tw
   })
 }
 
-// Bottles 19 to 28 suit shop orders 7, 21 and 23.
-fn stock_rack(owner: TestClient, name: Str) {
-  // Every loft starts the same and numbers its own barrels and bottles. So each customer bottles in
-  // a different order, or their own bottles couldn't be told from a leak.
-  for turn in 0..3 {
-    source = (name.size + turn) % 3 + 1
-    bottle_from(owner, source, 6)
-  }
-
-  expect leave_standing_order(owner, [3, 1, 4, 2], bottles: 6, every_seasons: 4).status() == 201
-  bottle_from(owner, 1, 10)
-}
-
-const busy_hand = `{"seasons":9,"press":[{"barrel":4,"fruits":["cherry","apple"]}],`
-  + `"fill_orders":true,"rack_limit":5,"keep":[2]}`
-
-// The next three tests find each route by themselves. If one of them can't make a request work,
-// send that route one here.
-fn set_up_customer(name: Str) -> Customer {
-  (owner, spare) = (sign_up(name), log_in(name))
-  stock_rack(owner, name)
-  expect fill_order(owner, 7, [19, 20, 21, 22, 23]).status() == 200
-  expect fill_order(owner, 23, [24, 25, 26, 27]).status() == 200
-  expect sell_at_market(owner, [28]).status() == 200
-  expect pour(owner, 4, [18]).status() == 200
-  expect owner.post("/barrels", `{"wood":"juniper"}`).status() == 201
-  hire(owner, `{"seasons":1}`)
-  expect owner.delete("/hand").status() == 204
-  hire(owner, busy_hand)
-
-  // This player shares the owner's password, so that the request can be replayed as the owner.
-  (twin, password) = ("{name}-twin", password_of(name))
-  joined = send_password("/join", twin, password, :json)
-  expect leave(as_user(twin).with_login(joined), password).status() == 204
-  Customer { people: [owner], leavers: [(spare, spare.new_request("POST", "/logout", ""))] }
-}
-
-// This fails if one customer can see or change another's data.
-test "each route keeps customers apart" with scenarios {
-  set_time_limit(5m)
-  access_test.run(with_server, set_up_customer)
-}
-
-// An order pays once and each barrel costs more, so the set-up's requests can't work for the same
-// player again. This adds one who has the bottles and the coins, for the search to replay them as.
-fn set_up_with_neighbor(name: Str) -> Customer {
-  var customer = set_up_customer(name)
-  neighbor = sign_up("{name}-neighbor")
-  stock_rack(neighbor, name)
-  bottle_from(neighbor, 3, 100)
-  expect sell_at_market(neighbor, numbers_from(29, 128)).int_at("coins") == 200
-  customer.people.push(neighbor)
-  customer
-}
-
-// This sends thousands of generated requests, and fails if one breaks a rule in state.stet, causes
-// a panic or gets a 500.
-test "no sequence of requests breaks a rule" (seed: request_search.Seed) with scenarios {
-  request_search.run(with_server, seed, set_up_with_neighbor)
-}
-
-// The set-up has to make a move. If Ann's is the server's only one, the two worlds use up simulated
-// random numbers differently, and a later login gets a different token in each.
-test "nobody else can tell what Ann does in her loft" with scenarios {
-  set_time_limit(120s)
-  (path, body) = each(
-    ("/barrels/4/fill", `{"liters":3}`),
-    ("/barrels/2/bottle", `{"bottles":2}`),
-    ("/shop/21/fill", `{"bottles":[1,2]}`),
-    ("/market", `{"bottles":[3]}`),
-    ("/barrels/4/pour", `{"bottles":[3]}`),
-    ("/standing-orders", `{"barrels":[5],"bottles":1,"every_seasons":1}`),
-    ("/hand", `{"seasons":3,"rack_limit":0}`),
-  )
-
-  two_worlds.run(with_server, worlds => {
-    (ann, bo) = (set_up_customer("ann").people[0], set_up_customer("bo").people[0])
-    _ = worlds.secretly(owner: ann, outsiders: [bo, anonymous()], () => ann.post(path, body))
-  })
-}
-
-test "leaving takes an old session's password, and erases the player's rows" with scenarios {
-  with_server(() => {
-    ann = sign_up("ann")
-    id = send_password("/login", "ann", password_of("ann")).text_at("id")
-    bottle_from(ann, 1, 1)
-    _ = sell_at_market(ann, [1])
-    wait(day)
-    expect refusal_in(ann.delete("/me")) == "403 bad_password"
-    expect count_files_containing(id) > 0  // Each of her rows has her id in it.
-
-    expect leave(ann, password_of("ann")).status() == 204
-    wait(day * 2)
-    expect count_files_containing(id) == 0
-  })
-}
-
-test "joining and logging in take a form or JSON" with scenarios {
-  (joining, logging_in) = (each(BodyType.form, :json), each(BodyType.form, :json))
-  with_server(() => {
-    joined = send_password("/join", "ann", password_of("ann"), joining)
-    logged_in = send_password("/login", "ann", password_of("ann"), logging_in)
-    expect [joined, logged_in].all(reply => is_signed_in(as_user("ann").with_login(reply)))
-  })
-}
-
-// Joins, and logs in 19 times.
-fn twenty_tokens(name: Str) -> List<TestClient> {
-  [sign_up(name)] + List.filled_by(19, _ => log_in(name))
-}
-
-fn is_signed_in(player: TestClient) -> Bool {
-  status = player.get("/loft").status()
-  expect status is 200 | 401
-  status == 200
-}
-
-test "a player has 20 tokens, and one more ends the one that's gone longest unused" with scenarios {
-  with_server(() => {
-    expect twenty_tokens("ann").all(is_signed_in)
-
-    his = twenty_tokens("bo") + [log_in("bo")]
-    expect not is_signed_in(his[0]) and his[1..].all(is_signed_in)
-
-    var hers = twenty_tokens("cy")
-    expect is_signed_in(hers[0])
-    hers.push(log_in("cy"))
-    expect is_signed_in(hers[0]) and not is_signed_in(hers[1]) and hers[2..].all(is_signed_in)
-  })
-}
-
-test "a token ends after 30 days, even if it's in use" with scenarios {
-  with_server(() => {
-    ann = sign_up("ann")
-    move_clock(day * 30 - 1m)
-    expect is_signed_in(ann)
-    move_clock(2m)
-    expect not is_signed_in(ann)
-  })
-}
-
-fn ann_with_two_bottles() -> TestClient {
-  ann = sign_up("ann")
-  bottle_from(ann, 1, 2)
-  ann
-}
-
-test "leaving with a wrong password is refused just after joining" with scenarios {
-  with_server(() => {
-    ann = ann_with_two_bottles()
-    before = whole_game(ann)
-    expect refusal_in(leave(ann, "the wrong password")) == "403 bad_password"
-    expect whole_game(ann) == before
-
-    kill()
-    start([])
-    expect whole_game(ann) == before
-  })
-}
-
-test "leaving with a missing or empty password is refused" with scenarios {
-  with_server(() => {
-    ann = ann_with_two_bottles()
-    before = whole_game(ann)
-    for body in ["", `{}`, `{"password":""}`] {
-      expect refusal_in(ann.call("DELETE", "/me", body)) == "403 bad_password"
-      expect whole_game(ann) == before
-    }
-  })
-}
-
-test "leaving with a wrong password is refused just after logging in" with scenarios {
-  with_server(() => {
-    ann = ann_with_two_bottles()
-    wait(day)
-    returning = log_in("ann")
-    before = whole_game(ann)
-    expect refusal_in(leave(returning, "the wrong password")) == "403 bad_password"
-    expect whole_game(ann) == before and whole_game(returning) == before
-  })
-}
-
-test "leaving with another player's password is refused" with scenarios {
-  with_server(() => {
-    (ann, bob) = (ann_with_two_bottles(), sign_up("bob"))
-    (hers, his) = (whole_game(ann), whole_game(bob))
-    expect refusal_in(leave(ann, password_of("bob"))) == "403 bad_password"
-    expect whole_game(ann) == hers and whole_game(bob) == his
-  })
-}
-
-test "leaving with the right password works after a wrong one" with scenarios {
-  with_server(() => {
-    ann = ann_with_two_bottles()
-    expect refusal_in(leave(ann, "the wrong password")) == "403 bad_password"
-    expect leave(ann, password_of("ann")).status() == 204
-    expect refusal_in(ann.get("/loft")) == "401 bad_key"
-    expect refusal_in(send_password("/login", "ann", password_of("ann"), :json))
-      == "401 bad_password"
-  })
-}
-
-const too_many_guesses = "Too many wrong passwords. Wait a while, and try again."
-
-test "leaving allows only ten wrong guesses in a row, even just after joining" with scenarios {
-  with_server(() => {
-    ann = ann_with_two_bottles()
-    before = whole_game(ann)
-    for guess in 1..=10 {
-      expect refusal_in(leave(ann, "wrong guess {guess}")) == "403 bad_password"
-    }
-
-    for password in ["wrong guess 11", password_of("ann")] {
-      refused = leave(ann, password)
-      expect refusal_in(refused) == "429 too_many" and refused.header("retry-after") != "0"
-      expect refused.text_at("message") == too_many_guesses
-    }
-
-    expect whole_game(ann) == before
-  })
-}
-
-// Whether this has no name from a program in it, such as `Limits.per_name` or `max_body`.
-fn is_plain_english(message: Str) -> Bool {
-  message.words().all(word => not word.has('_') and not word.trim_suffix(".").has('.'))
-}
-
-table Door | method: Str | path: Str {
-  joining  | "POST"      | "/join"
-  logging  | "POST"      | "/login"
-  leaving  | "DELETE"    | "/me"
-}
-
-// Someone sends a wrong password several times at once, and then may pause.
-type BurstSize = Int where 1 <= it <= 16
-data Burst { door: Door, size: BurstSize, pause: u8? }
-type Bursts = List<Burst> where 1 <= it.size <= 4
-
-test "however passwords are guessed, each refusal is in plain English" (bursts: Bursts)
-    with scenarios {
-  with_server(() => {
-    ann = sign_up("ann").with_timeout(2m)
-    for Burst { door, size, pause } in bursts {
-      guess = `{"name":"ann","password":"a wrong guess"}`
-      for reply in tasks.map_index(size, _ => ann.call(door.method, door.path, guess)) {
-        message = reply.text_at("message")
-        expect (message, is_plain_english(message)) == (message, true)
-        if reply.status() != 429 { continue }
-
-        // Too many requests at once isn't the same as too many wrong passwords.
-        expect refusal_in(reply) == "429 too_many"
-        expect message == too_many_guesses
-          or (door is :leaving and size > 8 and message.contains("too many calls open"))
-      }
-
-      wait(1s * Int(pause else 0))
-    }
-  })
-}
-
-test "logging in tells a guesser to wait in the same words as leaving does" with scenarios {
-  with_server(() => {
-    _ = sign_up("ann")
-    replies = tasks.map_index(60, _ => send_password("/login", "ann", "wrong guess"))
-    refused = replies.filter(reply => reply.status() != 401)
-    expect not refused.is_empty()
-    for reply in refused {
-      expect (refusal_in(reply), reply.text_at("message")) == ("429 too_many", too_many_guesses)
-    }
-  })
-}
-
-// What someone who has Ann's token might send in place of her password.
-table Guess   | body: Str {
-  no_body     | ""
-  left_out    | `{}`
-  null        | `{"password":null}`
-  empty       | `{"password":""}`
-  her_name    | `{"password":"ann"}`
-  bobs        | `{"password":"bob password"}`
-  bobs_login  | `{"name":"bob","password":"bob password"}`
-  cut_short   | `{"password":"ann passwor"}`
-  padded      | `{"password":"ann password "}`
-  capitalized | `{"password":"Ann password"}`
-}
-
-type Interlude = clock_ahead(u8) | clock_back(u8) | new_login | restart
-data Attempt { after: Interlude?, guess: Guess }
-type Attempts = List<Attempt> where it.size <= 9  // This leaves Ann one of her ten tries.
-
-test "whenever it's tried, only a player's own password deletes their game" (attempts: Attempts)
-    with scenarios {
-  with_server(() => {
-    var ann = ann_with_two_bottles()
-    _ = sign_up("bob")
-    for attempt in attempts {
-      // Steps of five minutes keep a season from turning during an attempt.
-      match attempt.after {
-        some(:clock_ahead(steps)) => move_clock(5m * Int(steps))
-        some(:clock_back(steps)) => move_clock(5m * -Int(steps))
-        some(:new_login) => ann = log_in("ann")
-        some(:restart) => {
-          power_loss()
-          start([])
-        }
-        none => {}
-      }
-
-      before = whole_game(ann)
-      expect refusal_in(ann.call("DELETE", "/me", attempt.guess.body)) == "403 bad_password"
-      expect whole_game(ann) == before
-    }
-
-    expect leave(ann, password_of("ann")).status() == 204
-    expect refusal_in(ann.get("/loft")) == "401 bad_key"
-  })
-}
-
 test "leaving at the same moment as another player still takes one's own password" with scenarios {
   with_server(() => {
-    (ann, bob) = (ann_with_two_bottles(), sign_up("bob"))
+    (ann, bob) = (sign_up("ann"), sign_up("bob"))
+    bottle_from(ann, 1, 2)
     (hers, his, bottled) = simulate(
       only: [],
       () => tasks.all(
@@ -832,14 +514,12 @@ test "a move that's stuck holds up only its own player, who's told so" with scen
   })
 }
 
-const cherry_and_quince = `{"seasons":2,"press":[{"barrel":4,"fruits":["cherry","quince"]}]}`
-
 test "a hand is shown with his instructions, until he's replaced" with scenarios {
   with_server(() => {
     ann = sign_up("ann")
     bottle_from(ann, 1, 2)
     records = ann.get("/records").body
-    hired = ann.post("/hand", busy_hand)
+    hired = ann.post("/hand", fully_instructed)
     expect hired.status() == 201
     expect hired.body
       == `{"seasons":9,"press":[{"barrel":4,"fruits":["cherry","apple"]}],"fill_orders":true,`
@@ -1055,12 +735,6 @@ test "a hand takes the youngest bottles to market, until the rack is down to its
 
     expect rack_of(ann) == [2, 3, 7] and totals_of_hand(ann) == ["0.00", "0", "1", "2"]
   })
-}
-
-fn all_round_hand(seasons: Int) -> Text {
-  `{"press":[{"barrel":4,"fruits":["strawberry","cherry","apple","quince"]}],`
-    + `"fill_orders":true,"rack_limit":150,"seasons":`
-    + "{seasons}}"
 }
 
 type Habit = stays_away | looks_in | hires_again

@@ -80,6 +80,18 @@ pub fn hire(player: TestClient, instructions: Str) {
   expect player.post("/hand", instructions).status() == 201
 }
 
+// Three sets of instructions for `hire`.
+pub const cherry_and_quince = `{"seasons":2,"press":[{"barrel":4,"fruits":["cherry","quince"]}]}`
+
+pub const fully_instructed = `{"seasons":9,"press":[{"barrel":4,"fruits":["cherry","apple"]}],`
+  + `"fill_orders":true,"rack_limit":5,"keep":[2]}`
+
+pub fn all_round_hand(seasons: Int) -> Text {
+  `{"press":[{"barrel":4,"fruits":["strawberry","cherry","apple","quince"]}],`
+    + `"fill_orders":true,"rack_limit":150,"seasons":`
+    + "{seasons}}"
+}
+
 // Makes a move and takes it back, which needs barrel 4 to have no standing order.
 pub fn save_loft(player: TestClient) {
   idle = leave_standing_order(player, [4])
