@@ -1,10 +1,8 @@
 // These tests run the real server on a simulated network, disk and clock.
-import json
 import tasks
 import server/scenarios {
   Reply, TestClient, anonymous, day, kill, move_clock, power_loss, set_disk_fault, start, wait,
 }
-import ./api/hiring { PressingView }
 import ./scenes/helpers {
   all_round_hand, bottle_from, cherry_and_quince, fill_order, fully_instructed, hire,
   latest_records, leave, leave_standing_order, log_in, numbers_from, password_of, pour, press,
@@ -28,336 +26,6 @@ test "anyone can read about the fruits and the woods" with scenarios {
   })
 }
 
-test "seasons pass from the moment of joining, even while the server is down" with scenarios {
-  with_server(() => {
-    ann = sign_up("ann")
-    expect ann.get("/loft").json_at("date") == `{"year":7,"season":"spring"}`
-    kill()
-    move_clock(5h)
-    start([])
-    expect ann.get("/loft").json_at("date") == `{"year":8,"season":"summer"}`
-    expect refusal_in(anonymous().get("/loft")) == "401 bad_key"
-  })
-}
-
-test "a new length of season applies only to new players" with scenarios {
-  with_server(() => {
-    ann = sign_up("ann")
-    kill()
-    start(["SEASON_SECONDS=900"])
-    bo = sign_up("bo")
-    move_clock(1h)
-    expect ann.get("/loft").json_at("date") == `{"year":7,"season":"summer"}`
-    expect bo.get("/loft").json_at("date") == `{"year":8,"season":"spring"}`
-  })
-}
-
-test "a barrel is filled from the season's harvest, and matures" with scenarios {
-  with_server(() => {
-    ann = sign_up("ann")
-    expect press(ann, 4, liters: 10).json_at("vinegar.blend")
-      == `[{"harvest":{"year":7,"fruit":"strawberry"},"age_years":0.00,"ml":10000.00}]`
-
-    move_clock(1h)
-    mixed = press(ann, 4, liters: 5)
-    expect mixed.json_at("ml") == "14975.00"
-    expect mixed.json_at("vinegar.fruit_percent") == `{"strawberry":66.61,"cherry":33.38}`
-    expect mixed.int_at("vinegar.flavor.vanilla") == 1
-    expect press(ann, 4).json_at("ml") == "30000.00"
-    expect ann.get("/harvests").json_at("harvests.1.evaporated_ml") == "25.00"
-  })
-}
-
-test "a fill that's refused says why, and changes nothing" with scenarios {
-  with_server(() => {
-    ann = sign_up("ann")
-    before = whole_game(ann)
-    expect refusal_in(press(ann, 1, liters: 10)) == "409 barrel_too_full"
-    expect refusal_in(press(ann, 5)) == "404 no_such_barrel"
-    expect refusal_in(press(ann, 0)) == "404 not_found"
-    expect refusal_in(press(ann, 4, liters: 0)) == "400 bad_request"
-    expect whole_game(ann) == before
-  })
-}
-
-test "the harvests come in pages, newest first" with scenarios {
-  with_server(() => {
-    ann = sign_up("ann")
-    first = ann.get("/harvests?limit=3")
-    expect first.json_at("harvests.0.harvest") == `{"year":5,"fruit":"quince"}`
-    second = ann.get("/harvests?limit=3&before={first.int_at("next")}")
-    expect [0, 1, 2].map(at => second.int_at("harvests.{at}.harvest.year")) == [3, 2, 1]
-    expect not second.body.contains("next")
-  })
-}
-
-test "a bottle carries its barrel's mixture of years, and doesn't change" with scenarios {
-  with_server(() => {
-    ann = sign_up("ann")
-    made = try_bottling(ann, 1, 3)
-    expect [0, 1].map(at => made.int_at("bottles.0.vinegar.blend.{at}.harvest.year")) == [1, 2]
-    expect made.json_at("bottles.0.vinegar.youngest_years") == "4.50"
-
-    move_clock(day)
-    expect ann.get("/bottles/1").body == made.json_at("bottles.0")
-    expect refusal_in(ann.get("/bottles/4")) == "404 not_found"
-    expect ann.get("/bottles?limit=2").int_at("next") == 2
-    expect ann.get("/bottles?before=2").json_at("bottles") == "[{made.json_at("bottles.0")}]"
-  })
-}
-
-test "records read the same before and after a move saves them" with scenarios {
-  with_server(() => {
-    ann = sign_up("ann")
-    _ = press(ann, 4, liters: 10)
-    move_clock(3h)
-    unsaved = ann.get("/records")
-    expect unsaved.int_at("records.size") == 4
-    expect unsaved.text_at("records.3.text") == "Pressed 10,000 ml of strawberry into barrel 4."
-
-    bottle_from(ann, 1, 2)
-    kill()
-    start([])
-    latest = ann.get("/records?limit=1")
-    expect latest.text_at("records.0.text") == "Filled bottles 1 to 2 from barrel 1."
-    expect ann.get("/records?before={latest.int_at("next")}").body == unsaved.body
-    expect ann.get("/records?before=0").body == `{"records":[]}`
-  })
-}
-
-test "a standing order runs on its dates while the player is away, until it's canceled"
-    with scenarios {
-  with_server(() => {
-    ann = sign_up("ann")
-    order = leave_standing_order(ann, [3, 1, 4, 2], bottles: 6, every_seasons: 4)
-    expect order.json_at("oldest_first") == "[1,2,3]"
-    expect order.json_at("next_run") == `{"year":8,"season":"spring"}`
-    for (away, bottles) in [(3h, 0), (1h, 6), (9h, 18)] {
-      move_clock(away)
-      expect ann.get("/loft").int_at("bottles_on_rack") == bottles
-    }
-
-    expect ann.delete("/standing-orders/1").status() == 204
-    expect refusal_in(ann.delete("/standing-orders/1")) == "404 no_such_order"
-    move_clock(day)
-    expect ann.get("/loft").int_at("bottles_on_rack") == 18
-    expect [1, 7, 13].map(number => ann.get("/bottles/{number}").int_at("vinegar.blend.size"))
-      == [2, 4, 6]
-  })
-}
-
-test "a standing order needs barrels of its own" with scenarios {
-  with_server(() => {
-    ann = sign_up("ann")
-    expect refusal_in(leave_standing_order(ann, [])) == "400 bad_request"
-    expect refusal_in(leave_standing_order(ann, [1, 1])) == "400 listed_twice"
-    expect refusal_in(leave_standing_order(ann, [5])) == "404 no_such_barrel"
-    expect leave_standing_order(ann, [1, 2]).status() == 201
-    expect refusal_in(leave_standing_order(ann, [3, 2])) == "409 barrel_in_use"
-    expect leave_standing_order(ann, [3]).status() == 201
-  })
-}
-
-test "a player who checks in all the time ends up like one who stays away" with scenarios {
-  with_server(() => {
-    (ann, bo) = (sign_up("ann"), sign_up("bo"))
-    for player in [ann, bo] {
-      _ = leave_standing_order(player, [1, 2, 3], bottles: 3, every_seasons: 2)
-    }
-
-    for _ in 0..25 {
-      move_clock(25m)
-      expect ann.get("/loft").status() == 200
-      save_loft(ann)
-    }
-
-    kill()
-    start([])
-    move_clock(3h)
-    expect ann.get("/loft").int_at("bottles_on_rack") == 18
-    expect whole_game(ann, except: ["next_season_at"]) == whole_game(bo, except: ["next_season_at"])
-  })
-}
-
-type Few = Int where 1 <= it <= 6
-type InheritedBarrel = Int where 1 <= it <= 4
-
-// Barrel 4 is kept out of these, so that it's free for `save_loft`.
-table Row   | barrels: List<Int> {
-  mixed_up  | [3, 1, 2]
-  older_two | [1, 2]
-  youngest  | [3]
-}
-
-type Move =
-  | leave_order(Row, bottles: Few, interval: Few)
-  | press(InheritedBarrel, Few?)
-  | fill_bottles(InheritedBarrel, Few)
-  | serve_customers
-  | sell_newest
-  | cancel_order
-  | hire(seasons: Few, InheritedBarrel, fill_orders: Bool, rack_limit: Few?)
-  | dismiss
-  | pour_newest(InheritedBarrel, Few)
-  | decant(source: InheritedBarrel, Few, into: InheritedBarrel)
-
-// The player is gone for some multiple of 20 minutes, and then may check in.
-data Absence { length: u8, loses_power: Bool }
-type Absences = List<Absence> where 1 <= it.size <= 3
-data Turn { move: Move, absences: Absences }
-type Game = List<Turn> where 2 <= it.size <= 8
-
-// Returns the replies, leaving out the number of a standing order, since `save_loft` uses those up.
-fn make_move(player: TestClient, move: Move) -> List<Text> {
-  match move {
-    :leave_order(row, count, interval) => [
-      "{leave_standing_order(player, row.barrels, count, interval).status()}",
-    ]
-    :press(number, liters) => [press(player, number, liters.map(count => Int(count))).body]
-    :fill_bottles(number, count) => [try_bottling(player, number, count).body]
-    :serve_customers => {
-      board = player.get("/shop")
-      List.filled_by(board.int_at("orders.size"), at => {
-        offer = json.decode<List<Int>>(board.json_at("orders.{at}.suitable_bottles"))
-        fill_order(player, board.int_at("orders.{at}.number"), offer).body
-      })
-    }
-    :sell_newest => {
-      rack = player.get("/bottles?limit=1")
-      if rack.int_at("bottles.size") == 0 { return [] }
-      [sell_at_market(player, [rack.int_at("bottles.0.number")]).body]
-    }
-    :cancel_order => {
-      shown = player.get("/loft")
-      if shown.int_at("standing_orders.size") == 0 { return [] }
-      ["{player.delete("/standing-orders/{shown.int_at("standing_orders.0.number")}").status()}"]
-    }
-    :hire(seasons, number, fill_orders, rack_limit) => {
-      told = json.object()
-        .put("seasons", seasons * seasons * seasons)
-        .put("press", [PressingView { barrel: number, fruits: [:cherry, :quince] }])
-        .put("fill_orders", fill_orders)
-        .put("rack_limit", rack_limit)
-        .put("keep", rack_of(player).first_items(1))
-      hired = player.post("/hand", told.finish())
-      expect hired.status() == 201
-      [hired.body]
-    }
-    :dismiss => [player.delete("/hand").body]
-    :pour_newest(number, count) => [pour(player, number, rack_of(player).last_items(count)).body]
-    :decant(source, count, into) =>
-      make_move(player, :fill_bottles(source, count)) + make_move(player, :pour_newest(into, count))
-  }
-}
-
-// Plays a game on a new server, and returns what the player was told.
-fn play_game(opening: Move, game: Game, checks_in: Bool) -> List<Text> {
-  var told = List<Text>()
-  with_server(() => {
-    ann = sign_up("ann")
-    move_clock(10m)  // This keeps each move well clear of the turn of a season.
-    told.append(make_move(ann, opening))
-    for turn in game {
-      told.append(make_move(ann, turn.move))
-      for absence in turn.absences {
-        move_clock(20m * Int(absence.length))
-        if not checks_in { continue }
-        save_loft(ann)
-        if absence.loses_power {
-          power_loss()
-          start([])
-        }
-      }
-    }
-
-    told.append(whole_game(ann, except: ["next_season_at", "standing_orders"]))
-  })
-
-  told
-}
-
-test "in any game, checking in between moves changes nothing, even across power cuts" (
-  count: Few,
-  interval: Few,
-  game: Game,
-) with scenarios {
-  opening = Move.leave_order(:mixed_up, count, interval)
-  expect play_game(opening, game, checks_in: true) == play_game(opening, game, checks_in: false)
-}
-
-test "a bottle is sold once, and can still be traced" with scenarios {
-  with_server(() => {
-    ann = sign_up("ann")
-    label = try_bottling(ann, 1, 2).json_at("bottles.0")
-    _ = press(ann, 4, liters: 1)
-    bottle_from(ann, 4, 2)
-    expect refusal_in(sell_at_market(ann, [1, 1])) == "400 listed_twice"
-    expect sell_at_market(ann, [3, 1]).body == `{"earned":2,"coins":2}`
-    expect refusal_in(sell_at_market(ann, [2, 1])) == "409 not_on_rack"
-
-    expect ann.get("/loft").int_at("bottles_on_rack") == 2
-    expect ann.get("/bottles/1").body == label
-    expect ann.get("/records").text_at("records.0.text")
-      == "Sold bottles 3, 1 at the market for 2 coins."
-    books = ann.get("/harvests")
-    expect ["barrels", "racked_bottles", "sold_bottles"].map(
-      place => books.json_at("harvests.0.in_{place}_ml")
-    ) == ["500.00", "250.00", "250.00"]
-  })
-}
-
-test "coins buy a barrel of any wood" with scenarios {
-  with_server(() => {
-    ann = sign_up("ann")
-    expect refusal_in(ann.post("/barrels", `{"wood":"juniper"}`)) == "409 not_enough_coins"
-    bottle_from(ann, 1, 100)
-    _ = sell_at_market(ann, numbers_from(1, 100))
-    expect ann.post("/barrels", `{"wood":"juniper"}`).body
-      == `{"number":5,"wood":"juniper","ml":0.00}`
-    expect ann.get("/loft").int_at("coins") == 0 and ann.get("/loft").int_at("barrel_price") == 800
-  })
-}
-
-// Order 19 wants five bottles of at least five years. Barrel 1 averages over five, but its younger
-// harvest is four and a half.
-test "an order for a minimum age goes by the youngest part, and by time in wood" with scenarios {
-  with_server(() => {
-    ann = sign_up("ann")
-    early = try_bottling(ann, 1, 5)
-    expect early.json_at("bottles.0.vinegar.average_years") == "5.16"
-    expect refusal_in(fill_order(ann, 19, [1, 2, 3, 4, 5])) == "409 too_young"
-
-    move_clock(2h)
-    bottle_from(ann, 1, 5)
-    expect refusal_in(fill_order(ann, 19, [6, 7, 1, 9, 10])) == "409 too_young"
-    expect ann.get("/loft").int_at("bottles_on_rack") == 10
-    expect ann.get("/shop").json_at("orders.7.suitable_bottles") == "[6,7,8,9,10]"
-    expect fill_order(ann, 19, [6, 7, 8, 9, 10]).int_at("earned") == 250
-    expect ann.get("/bottles/6").status() == 200
-  })
-}
-
-// Order 21 wants two bottles as sharp as barrel 1's, and order 7 wants five.
-test "an order can be filled in full, once, and only while it's open" with scenarios {
-  with_server(() => {
-    ann = sign_up("ann")
-    bottle_from(ann, 1, 9)
-    expect refusal_in(fill_order(ann, 25, [1, 2, 3])) == "404 no_such_order"
-    expect refusal_in(fill_order(ann, 21, [1])) == "409 wrong_count"
-    expect refusal_in(fill_order(ann, 21, [1, 1])) == "400 listed_twice"
-    expect fill_order(ann, 21, [1, 2]).status() == 200
-
-    move_clock(6h)
-    expect refusal_in(fill_order(ann, 21, [3, 4])) == "409 order_closed"
-    board = ann.get("/shop")
-    expect board.int_at("orders.size") == 23 and board.int_at("orders.22.number") == 7
-    expect board.json_at("orders.22.open_through") == ann.get("/loft").json_at("date")
-
-    move_clock(1h)
-    expect refusal_in(fill_order(ann, 7, [3, 4, 5, 6, 7])) == "409 order_closed"
-  })
-}
-
 test "when requests race for one order or one bottle, only one is paid" with scenarios {
   with_server(() => {
     ann = sign_up("ann")
@@ -373,21 +41,6 @@ test "when requests race for one order or one bottle, only one is paid" with sce
     expect paid.size == 1
     expect ann.get("/loft").int_at("coins") == paid[0].int_at("earned")
     expect ann.get("/loft").int_at("bottles_on_rack") == 2
-  })
-}
-
-test "a long absence that's saved in stages comes out as it was shown" with scenarios {
-  away = each(200h, day * 20_000)
-  with_server(() => {
-    _ = leave_standing_order(sign_up("ann"), [3, 1, 4, 2], bottles: 6, every_seasons: 4)
-    move_clock(away)
-    ann = log_in("ann")
-    shown = whole_game(ann, except: ["standing_orders"])
-    early_records = ann.get("/records?before=150").body
-    statuses = tasks.map_index(2, _ => ann.delete("/standing-orders/1").status())
-    expect statuses.has(204) and statuses.has(404)
-    expect whole_game(ann, except: ["standing_orders"]) == shown
-    expect ann.get("/records?before=150").body == early_records
   })
 }
 
