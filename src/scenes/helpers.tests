@@ -57,6 +57,14 @@ pub fn pour(player: TestClient, barrel: Int, bottles: List<Int>) -> Reply {
   player.post("/barrels/{barrel}/pour", listing(bottles))
 }
 
+// Bottles 100 from barrel 1 and pours them back, three times over.
+pub fn pour_three_hundred(player: TestClient) {
+  for first in [1, 101, 201] {
+    bottle_from(player, 1, 100)
+    expect pour(player, 1, numbers_from(first, first + 99)).status() == 200
+  }
+}
+
 pub fn sell_at_market(player: TestClient, bottles: List<Int>) -> Reply {
   player.post("/market", listing(bottles))
 }
