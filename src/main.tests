@@ -17,3 +17,7 @@ test "anyone can read about the fruits and the woods" with scenarios {
     expect page.contains("at most 400 bottles in one season")
   })
 }
+
+test "anyone can ask whether the server is up" with scenarios {
+  with_server(() => { expect anonymous().get("/healthz").status() == 200 })
+}

@@ -105,6 +105,18 @@ test "a hand presses the fruits that were named, during his term" with scenarios
   })
 }
 
+test "a fruit that's listed twice is shown twice, and pressed once" with scenarios {
+  with_server(() => {
+    ann = sign_up("ann")
+    hire(ann, `{"seasons":1,"press":[{"barrel":4,"fruits":["cherry","cherry"]}]}`)
+    move_clock(1h)
+    shown = ann.get("/loft")
+    expect shown.json_at("hand.press") == `[{"barrel":4,"fruits":["cherry","cherry"]}]`
+    expect shown.json_at("hand.pressed_ml") == "30000.00"
+    expect latest_records(ann, 200).count(record => record.contains("pressed")) == 1
+  })
+}
+
 test "a hand fills the barrels in the order listed, until the crop is gone" with scenarios {
   with_server(() => {
     ann = sign_up("ann")

@@ -3,8 +3,17 @@ import tasks
 import server/scenarios { move_clock }
 import /src/main { with_server }
 import ./helpers {
-  bottle_from, hire, pour, rack_of, record_count, sell_at_market, sign_up, try_bottling, whole_game,
-  with_key,
+  bottle_from, hire, pour, rack_of, record_count, refusal_in, sell_at_market, sign_up, try_bottling,
+  whole_game, with_key,
+}
+
+test "a key can't be used again for a different move" with scenarios {
+  with_server(() => {
+    ann = with_key(sign_up("ann"), "bottling")
+    bottle_from(ann, 1, 1)
+    expect refusal_in(try_bottling(ann, 1, 2)) == "409 key_reused"
+    expect rack_of(ann) == [1]
+  })
 }
 
 test "whatever fails, an acknowledged bottle is kept and a retry doesn't draw twice"

@@ -45,6 +45,19 @@ test "an order for a minimum age goes by the youngest part, and by time in wood"
   })
 }
 
+test "an order refuses vinegar that's too sharp, too mild or of the wrong fruit" with scenarios {
+  with_server(() => {
+    ann = sign_up("ann")
+    bottle_from(ann, 1, 6)
+    expect press(ann, 4).status() == 200
+    bottle_from(ann, 4, 6)
+    expect refusal_in(fill_order(ann, 2, [1, 2, 3, 4, 5])) == "409 too_sharp"
+    expect refusal_in(fill_order(ann, 21, [7, 8])) == "409 too_mild"
+    expect refusal_in(fill_order(ann, 16, [1, 2])) == "409 too_little_fruit"
+    expect fill_order(ann, 16, [7, 8]).int_at("earned") == 44
+  })
+}
+
 // Order 21 wants two bottles as sharp as barrel 1's, and order 7 wants five.
 test "an order can be filled in full, once, and only while it's open" with scenarios {
   with_server(() => {

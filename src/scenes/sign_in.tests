@@ -26,6 +26,15 @@ test "joining and logging in take a form or JSON" with scenarios {
   })
 }
 
+test "logging out ends just that token, and the name stays taken" with scenarios {
+  with_server(() => {
+    (first, second) = (sign_up("ann"), log_in("ann"))
+    expect first.post("/logout", "").status() == 204
+    expect refusal_in(first.get("/loft")) == "401 bad_key" and is_signed_in(second)
+    expect refusal_in(send_password("/join", "ann", password_of("ann"))) == "409 taken"
+  })
+}
+
 test "a player has 20 tokens, and one more ends the one that's gone longest unused" with scenarios {
   with_server(() => {
     expect twenty_tokens("ann").all(is_signed_in)
