@@ -33,7 +33,7 @@ fn earn_twelve_barrels(edit game: Loft) {
       _ = game.sell_at_market(game.cellar.rack.map(racked => racked.number))
     }
 
-    game.fill(index, none)
+    game.press(index, none)
     if game.coins >= price { _ = game.buy_barrel(:oak) }  // Oak keeps each harvest the longest.
     wait_a_season(edit game)
   }
@@ -46,7 +46,7 @@ fn heaviest_loft(now: Moment) -> Loft {
   for _ in 0..365 * 24 {
     wait_a_season(edit game)
     for index in 0..12 {
-      game.fill(index, none) catch :crop_used_up { break }
+      game.press(index, none) catch :crop_used_up { break }
     }
   }
 

@@ -38,12 +38,12 @@ claim never uses access.viewer_for except [visit.look_up, visit.play]
 claim never uses access.writer_for except [visit.play, accounts.join]
 
 // The hand presses and sells only by the player's own moves, so their claims bind him too.
-claim never uses Cellar.press except [Loft.fill]
+claim never uses Cellar.press except [Loft.press]
 claim never uses Cellar.sell except [Loft.fill_order, Loft.sell_at_market]
 
 // Only a player's own request pours a bottle back.
 claim never uses Cellar.pour_back except [Loft.pour_back]
-claim never uses Loft.pour_back except [bottles.pour]
+claim never uses Loft.pour_back except [bottles.pour_back]
 
 // Only leaving removes an account, and `State.rules` keeps a game until its account is gone.
 claim never uses members.remove_account except [accounts.leave]

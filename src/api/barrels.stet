@@ -11,7 +11,7 @@ import ./visit
 
 pub fn add_routes(edit router: http.Router<Text>) {
   router.write("POST /barrels", buy)
-  router.write("POST /barrels/:number/fill", fill)
+  router.write("POST /barrels/:number/fill", press)
 }
 
 // Players count their barrels from 1.
@@ -39,11 +39,16 @@ fn buy(caller: SignedIn<Text>, request: Request, asked: Purchase) -> Response {
 }
 
 type Liters = Int where 1 <= it <= 30
-data Fill is Json { liters: Liters? }
+data NewPressing is Json { liters: Liters? }
 
-fn fill(caller: SignedIn<Text>, request: Request, number: BarrelNumber, asked: Fill) -> Response {
+fn press(
+  caller: SignedIn<Text>,
+  request: Request,
+  number: BarrelNumber,
+  asked: NewPressing,
+) -> Response {
   visit.play(caller, request, loft => {
-    loft.fill(number - 1, asked.liters.map(liters => Drops(liters * drops_per_liter)))
+    loft.press(number - 1, asked.liters.map(liters => Drops(liters * drops_per_liter)))
     http.json_of(200, view(loft, number - 1))
   })
 }

@@ -12,7 +12,7 @@ import ./visit
 
 pub fn add_routes(edit router: http.Router<Text>) {
   router.write("POST /barrels/:number/bottle", fill_bottles)
-  router.write("POST /barrels/:number/pour", pour)
+  router.write("POST /barrels/:number/pour", pour_back)
   router.read("GET /bottles", list_rack)
   router.read("GET /bottles/:number", show_label)
 }
@@ -45,7 +45,7 @@ fn fill_bottles(
 
 data Pouring is Json { bottles: BottleNumbers }
 
-fn pour(
+fn pour_back(
   caller: SignedIn<Text>,
   request: Request,
   number: BarrelNumber,

@@ -24,7 +24,7 @@ pub fn Barrel.room(self) -> Drops { capacity - @volume() }
 
 pub fn Barrel.drops_of(self, harvest: Harvest) -> Drops { @vinegar.blend.drops_of(harvest) }
 
-pub fn Barrel.pour_in(edit self, added: Vinegar) {
+pub fn Barrel.mix_in(edit self, added: Vinegar) {
   require added.blend.volume <= @room()
   claim @volume() == (old self).volume() + added.blend.volume
   claim every harvest: Harvest {

@@ -1,6 +1,6 @@
 fn filled(made_of: Wood, liters: Size) -> Barrel {
   var cask = Barrel(made_of)
-  cask.pour_in(Vinegar { blend: Blend.of(0, liters * drops_per_liter), flavor: Flavor.plain() })
+  cask.mix_in(Vinegar { blend: Blend.of(0, liters * drops_per_liter), flavor: Flavor.plain() })
   cask
 }
 
@@ -20,7 +20,7 @@ test "each wood adds its own note, which follows the vinegar and is diluted with
   var first = filled(:juniper, 30), second = filled(:oak, 10)
   for season in 0..14 { _ = first.mature(season) }
   expect first.points() == [0, 0, 0, 51]
-  second.pour_in(first.draw(10 * drops_per_liter))
+  second.mix_in(first.draw(10 * drops_per_liter))
   _ = second.mature(14)
   expect second.points() == [2, 0, 0, 25]
   expect first.points() == [0, 0, 0, 51]
@@ -30,6 +30,6 @@ test "a forgotten barrel is dry within 300 years, and then starts afresh" {
   var cask = filled(each(Wood.all), 30)
   for season in 0..1200 { _ = cask.mature(season) }
   expect cask.volume() == 0
-  cask.pour_in(filled(:oak, 1).vinegar)
+  cask.mix_in(filled(:oak, 1).vinegar)
   expect cask.points() == [0, 0, 0, 0]
 }

@@ -148,7 +148,7 @@ pub fn Cellar.press(edit self, into: BarrelIndex, harvest: Harvest, wanted: Drop
 
   juice = Blend.of(harvest, drops)
   @pressed.mix_in(juice)
-  @barrels[into].pour_in(Vinegar { blend: juice, flavor: Flavor.plain() })
+  @barrels[into].mix_in(Vinegar { blend: juice, flavor: Flavor.plain() })
   drops
 }
 
@@ -166,7 +166,7 @@ pub spec fn has_lost_at_most(before: Cellar, after: Cellar, source: Int, drops: 
   }
 }
 
-pub fn Cellar.pour(edit self, source: BarrelIndex, into: BarrelIndex, drops: Drops) {
+pub fn Cellar.top_up(edit self, source: BarrelIndex, into: BarrelIndex, drops: Drops) {
   claim has_lost_at_most(old self, self, source, drops)
 
   // What the other barrel gains is a fair draw from this one.
@@ -180,7 +180,7 @@ pub fn Cellar.pour(edit self, source: BarrelIndex, into: BarrelIndex, drops: Dro
   }
 
   drawn = @barrels[source].draw(drops)
-  @barrels[into].pour_in(drawn)
+  @barrels[into].mix_in(drawn)
 }
 
 pub fn Cellar.rack_room(self) -> Size { rack_size - @rack.size }
@@ -381,7 +381,7 @@ pub fn Cellar.pour_back(
 
   @pouring_count = PouringCount { season, bottles: count }
   contents = bottle.contents_of(bottles)
-  @barrels[into].pour_in(contents)
+  @barrels[into].mix_in(contents)
   @poured_back.mix_in(contents.blend)
   @rack.retain(racked => not numbers.has(racked.number))
   prove every harvest: Harvest {

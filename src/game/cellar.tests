@@ -90,7 +90,7 @@ test "poured bottles mix their flavor in just as a top-up does" (count: u8, seas
   for season in 0..Int(seasons) % 40 { cellar.mature(season) }
   var topped_up = copy cellar
   bottles = Int(count) % 40 + 1
-  topped_up.pour(0, 1, bottles * bottle_size)
+  topped_up.top_up(0, 1, bottles * bottle_size)
   _ = cellar.fill_bottles(0, bottles, 40)
   _ = cellar.pour_back(1, cellar.rack.map(racked => racked.number), 40)
   expect cellar.barrels == topped_up.barrels

@@ -37,7 +37,7 @@ fn Loft.press_as_told(edit self, told: Instructions, edit totals: Totals) {
 
     if not entry.fruits.has(orchard.fruit_of(@season)) { continue }
     pressed_before = @cellar.pressed.volume
-    @fill(entry.into, none, by: :hand) catch reason {
+    @press(entry.into, none, by: :hand) catch reason {
       match reason {
         :barrel_too_full => continue
         :crop_used_up => return

@@ -49,7 +49,7 @@ pub type Loft {
   claim every method except [mature] { identical(@cellar.evaporated, old @cellar.evaporated) }
   claim every method except [
     mature,
-    fill,
+    press,
     fill_bottles,
     pour_back,
     buy_barrel,
@@ -86,7 +86,7 @@ pub fn Loft.inherited(dates: Calendar) -> Loft {
     invariant loft.season <= calendar.arrival and identical(loft.calendar, dates)
 
     loft = loft.in_season(season)
-    loft.fill(into, liters * drops_per_liter) catch _ { panic("her pressings fit") }
+    loft.press(into, liters * drops_per_liter) catch _ { panic("her pressings fit") }
   }
 
   Loft { ..loft.in_season(calendar.arrival), journal: Journal() }
@@ -223,7 +223,7 @@ pub fn Loft.take_labels(edit self) -> List<Bottle> {
 }
 
 // Presses this season's fruit into a barrel. With no amount, it presses as much as it can.
-pub fn Loft.fill(edit self, into: BarrelIndex, wanted: Drops?, by: Worker = :player) {
+pub fn Loft.press(edit self, into: BarrelIndex, wanted: Drops?, by: Worker = :player) {
   drops = @cellar.press(into, @season, wanted)
   @journal.note(@season, match by {
     :player => :pressed(into, drops)

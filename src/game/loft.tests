@@ -85,7 +85,7 @@ fn shuffled_row(first: Int, count: Size, seed: u8) -> List<BarrelIndex> {
 fn Loft.make(edit self, move: Move, edit served: Set<Season>) {
   match move {
     :stay_away(_) => {}
-    :fill(into, liters) => @fill(into, liters.map(count => Drops(count * drops_per_liter)))
+    :fill(into, liters) => @press(into, liters.map(count => Drops(count * drops_per_liter)))
     :fill_bottles(source, count) => @fill_bottles(source, count)
     :leave_order(first, more, listing, bottles, interval) =>
       _ = @leave_standing_order(shuffled_row(first, more + 1, listing), bottles, interval)
@@ -180,7 +180,7 @@ fn plain_run(edit stock: Cellar, order: StandingOrder, season: Season) {
   for place in 1..row.size {
     room = 600_000 - stock.barrels[row[place - 1]].volume()
     spare = stock.barrels[row[place]].volume() - 200_000
-    if min(room, spare) > 0 { stock.pour(row[place], row[place - 1], min(room, spare)) }
+    if min(room, spare) > 0 { stock.top_up(row[place], row[place - 1], min(room, spare)) }
   }
 }
 

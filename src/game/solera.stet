@@ -129,8 +129,8 @@ pub fn StandingOrder.run(self, edit stock: Cellar, edit records: Journal, season
   // It bottles only from the oldest of its barrels, and never tops one up from an older one. Both
   // go by their ages at the start of the run.
   claim before Cellar.fill_bottles(_, source, _, _) { @is_oldest(old stock, source) }
-  claim before Cellar.pour(_, source, into, _) { @may_rank_ahead(old stock, into, source) }
-  claim never uses Barrel.draw except [Cellar.fill_bottles, Cellar.pour]
+  claim before Cellar.top_up(_, source, into, _) { @may_rank_ahead(old stock, into, source) }
+  claim never uses Barrel.draw except [Cellar.fill_bottles, Cellar.top_up]
 
   // It fills all the bottles that were ordered, as far as the oldest barrel and the rack allow.
   claim if @oldest_first(old stock).first() is some(source) {
@@ -147,7 +147,7 @@ pub fn StandingOrder.run(self, edit stock: Cellar, edit records: Journal, season
     (older, younger) = (row[place - 1], row[place])
     drops = min(stock.barrels[older].room(), spare(stock.barrels[younger]))
     if drops == 0 { continue }
-    stock.pour(younger, older, drops)
+    stock.top_up(younger, older, drops)
     records.note(season, :topped_up(older, younger, drops))
   }
 }
