@@ -53,13 +53,13 @@ spec fn has_only_new_rows<T: store.Row + Copy + Owned>(
 
 pub fn Player.save(self, edit state: State, take loft: Loft) {
   claim has_only_new_rows(old state.records, state.records, @reader.owner)
-  claim has_only_new_rows(old state.past_bottles, state.past_bottles, @reader.owner)
-  claim has_new_labels_from(loft, old state.past_bottles, state.past_bottles)
+  claim has_only_new_rows(old state.past_labels, state.past_labels, @reader.owner)
+  claim has_new_labels_from(loft, old state.past_labels, state.past_labels)
   claim state.loft_of(@reader.owner) is some(saved)
     and is_same_game(loft, saved)
     and saved.journal.past_labels.is_empty()
   claim every harvest: Harvest {
-    newly_labeled(old state.past_bottles, state.past_bottles, harvest)
+    newly_labeled(old state.past_labels, state.past_labels, harvest)
       == loft.journal.past_labels.sum(label => label.drops_of(harvest))
   }
 
@@ -71,11 +71,11 @@ pub fn Player.save(self, edit state: State, take loft: Loft) {
   labels = loft.take_labels()
   for at, gone in labels {
     invariant every harvest: Harvest {
-      newly_labeled(old state.past_bottles, state.past_bottles, harvest)
+      newly_labeled(old state.past_labels, state.past_labels, harvest)
         == labels[..at].sum(label => label.drops_of(harvest))
     }
 
-    state.past_bottles.insert((owner, gone.number), Private(owner, gone))
+    state.past_labels.insert((owner, gone.number), Private(owner, gone))
   }
 
   state.lofts.put(owner, Private(owner, loft))
@@ -91,7 +91,7 @@ pub fn Player.filed_record(self, state: State, number: Size) -> Record {
   stored.read(@reader) else panic("a record is filed under its owner")
 }
 
-pub fn Player.past_bottle(self, state: State, number: Size) -> Bottle? {
-  stored = try state.past_bottles.get((@reader.owner, number))
+pub fn Player.past_label(self, state: State, number: Size) -> Bottle? {
+  stored = try state.past_labels.get((@reader.owner, number))
   stored.read(@reader)
 }

@@ -40,20 +40,20 @@ pub spec fn newly_labeled(
 
 // For each harvest, the stored labels grow by just what's booked as sold or poured back. The loft
 // holds none back.
-spec fn has_labels_for_sales(before: State, after: State, player: Str) -> Bool {
+spec fn labels_match_books(before: State, after: State, player: Str) -> Bool {
   saved = after.loft_of(player) else return true
   earlier = before.loft_of(player)
   saved.journal.past_labels.size <= (earlier?.journal.past_labels.size else 0)
     and every harvest: Harvest {
-      newly_labeled(before.past_bottles, after.past_bottles, harvest)
+      newly_labeled(before.past_labels, after.past_labels, harvest)
         == saved.handed_over(harvest) - (earlier?.handed_over(harvest) else 0)
     }
 }
 
-// A past bottle's label is stored under its number, just as it read on the rack.
+// A sold or poured bottle's label is stored under its number, just as it read on the rack.
 spec fn stores_labels_unchanged(before: State, after: State, player: Str) -> Bool {
   earlier = before.loft_of(player) else return true
-  has_new_labels_from(earlier, before.past_bottles, after.past_bottles)
+  has_new_labels_from(earlier, before.past_labels, after.past_labels)
 }
 
 pub spec fn has_new_labels_from(

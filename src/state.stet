@@ -17,10 +17,11 @@ pub type State {
   // By player. The seasons since a loft was saved are played out whenever it's read.
   pub lofts: store.Table<Text, Private<Loft>> = store.Table(),
   pub records: History<Record> = store.Table(),
-  pub past_bottles: History<Bottle> = store.Table(),  // Those that have left the rack.
+  pub past_labels: History<Bottle> = store.Table(),  // Of the bottles that were sold or poured.
 }
 
-pub State is store.Tables { past_bottles as "sold_bottles" }
+// The table was named before a bottle could be poured, and saved games have it under that name.
+pub State is store.Tables { past_labels as "sold_bottles" }
 
 pub const database = saved_state.Database<State>.new()
 
@@ -28,11 +29,11 @@ pub const database = saved_state.Database<State>.new()
 // it as that player.
 pub fn State.remove_member(edit self, edit tx: Tx, _member_id: Str) -> Bool {
   // A new table won't compile until it's listed here.
-  State { lofts: _, records: _, past_bottles: _ } = self
+  State { lofts: _, records: _, past_labels: _ } = self
   @lofts.remove(tx.user_id)
   records = @records.remove_range(:under(tx.user_id), limit: 1000)
-  bottles = @past_bottles.remove_range(:under(tx.user_id), limit: 1000)
-  records.size + bottles.size > 0
+  labels = @past_labels.remove_range(:under(tx.user_id), limit: 1000)
+  records.size + labels.size > 0
 }
 
 pub State is saved_state.Stored {
@@ -40,7 +41,7 @@ pub State is saved_state.Stored {
 
   fn rules(before: State, after: State, edit tx: Tx) {
     // A new table won't compile until it's listed here.
-    State { lofts, records, past_bottles } = after
+    State { lofts, records, past_labels } = after
 
     own_loft = lofts.all_changes(before.lofts, (player, _, _) => player == tx.user_id)
       and lofts.all_new_values(before.lofts, row => row.owner, id => id == tx.user_id)
@@ -48,12 +49,12 @@ pub State is saved_state.Stored {
     proved require kept_own_loft
 
     own_history = is_changed_by_owner(before.records, records, tx)
-      and is_changed_by_owner(before.past_bottles, past_bottles, tx)
+      and is_changed_by_owner(before.past_labels, past_labels, tx)
     kept_own_history = tx.keeps_rule("a player can change only their own history", own_history)
     proved require kept_own_history
 
     history_stays = is_only_added_to(before.records, records, lofts)
-      and is_only_added_to(before.past_bottles, past_bottles, lofts)
+      and is_only_added_to(before.past_labels, past_labels, lofts)
     kept_history_stays =
       tx.keeps_rule("history stays as it's written, until its player leaves", history_stays)
     proved require kept_history_stays
@@ -69,7 +70,7 @@ pub State is saved_state.Stored {
     if not tx.skips_proof {
       proved require is_fairly_played(before, after, tx.user_id, tx.now)
       proved require keeps_to_pouring_limit(before, after, tx.user_id)
-      proved require has_labels_for_sales(before, after, tx.user_id)
+      proved require labels_match_books(before, after, tx.user_id)
       proved require stores_labels_unchanged(before, after, tx.user_id)
     }
   }

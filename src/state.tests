@@ -17,13 +17,13 @@ fn new_loft() -> Loft { Loft.inherited(Calendar(Moment.epoch(), 60)) }
 fn add_player(edit state: State, player: Str) {
   state.lofts.put(player, Private(player, new_loft()))
   add_record(edit state, player, 1, 500)
-  add_past_bottle(edit state, player, 0)
+  add_past_label(edit state, player, 0)
 }
 
-fn add_past_bottle(edit state: State, player: Str, source: Size) {
+fn add_past_label(edit state: State, player: Str, source: Size) {
   var loft = new_loft()
   loft.fill_bottles(source, 1) catch _ { panic("an inherited barrel fills a bottle") }
-  state.past_bottles.put((player, 1), Private(player, loft.cellar.rack[0]))
+  state.past_labels.put((player, 1), Private(player, loft.cellar.rack[0]))
 }
 
 fn add_record(edit state: State, player: Str, number: Int, drops: Size) {
@@ -38,8 +38,8 @@ test "history can only be added to, and only by its player" {
   expect not is_allowed("bo", state => add_record(edit state, "ann", 2, 7))
   expect not is_allowed("ann", state => add_record(edit state, "ann", 1, 7))
   expect not is_allowed("ann", state => state.records.remove(("ann", 1)))
-  expect not is_allowed("ann", state => add_past_bottle(edit state, "ann", 1))
-  expect not is_allowed("ann", state => add_past_bottle(edit state, "bo", 0))
+  expect not is_allowed("ann", state => add_past_label(edit state, "ann", 1))
+  expect not is_allowed("ann", state => add_past_label(edit state, "bo", 0))
 }
 
 test "a player can change only their own loft" {
@@ -66,6 +66,6 @@ test "a removed player's game is deleted, and nobody else's is" {
   for number in 2..2500 { add_record(edit state, "ann", number, 7) }
   while state.remove_member(edit tx, "ann") {}
   expect state.records.all().keys() == [("bo", 1)]
-  expect state.past_bottles.all().keys() == [("bo", 1)]
+  expect state.past_labels.all().keys() == [("bo", 1)]
   expect state.lofts.all().keys() == ["bo"]
 }

@@ -1,4 +1,4 @@
-// Bottling by hand, pouring back, and reading labels.
+// A player's own bottling, pouring back, and reading labels.
 import error
 import json { Json }
 import server/http { Request, Response, SignedIn }
@@ -68,9 +68,11 @@ fn list_rack(caller: SignedIn<Text>, request: Request, wanted: Paging) -> Respon
 // A label can still be read after its bottle has left the rack.
 fn show_label(caller: SignedIn<Text>, request: Request, number: BottleNumber) -> Response {
   visit.look_up(caller, request, (player, state, now) => {
-    if player.past_bottle(state, number) is some(gone) { return label(gone) }
+    if player.past_label(state, number) is some(gone) { return label(gone) }
     loft = player.saved_loft(state).shown_at(now, traced: number)
-    if loft.journal.unfiled_label(number) is some(sold_by_hand) { return label(sold_by_hand) }
+
+    // The cellar hand may have sold it since the loft was last saved.
+    if loft.journal.unfiled_label(number) is some(unfiled) { return label(unfiled) }
     error.found(loft.cellar.racked(number).map(label))
   })
 }

@@ -34,6 +34,7 @@ pub type Journal {
   pub readonly past_labels: List<Bottle> = [],
 }
 
+// The field was named before a bottle could be poured, and saved games have it under that name.
 pub Journal is store.Row { past_labels as "sold_labels" }
 pub Journal is Equal
 

@@ -32,6 +32,16 @@ pub type Loft {
   // in.
   claim every method { @season == old @season }
   claim every method except [fill_bottles] { @cellar.bottles_made == old @cellar.bottles_made }
+
+  // Only a sale earns coins, and only a sale or a pouring leaves a label behind.
+  claim every method except [
+    sell_at_market,
+    fill_order,
+    let_hand_work,
+    fill_open_orders,
+    sell_surplus,
+  ] { sells_nothing(old self, self) }
+
   claim every method except [
     sell_at_market,
     fill_order,
@@ -39,9 +49,8 @@ pub type Loft {
     fill_open_orders,
     sell_surplus,
     pour_back,
-  ] { sells_nothing(old self, self) }
+  ] { adds_no_past_label(old self, self) }
 
-  // Pouring sells nothing either, though it keeps labels. Nothing else pours.
   claim every method except [pour_back] { cellar.pours_nothing(old @cellar, @cellar) }
   claim every method { cellar.counts_its_pouring(old @cellar, @cellar, @season) }
 
@@ -248,9 +257,8 @@ pub fn Loft.pour_back(edit self, into: BarrelIndex, numbers: BottleNumbers) {
 
   claim if fails { identical(self, old self) }
 
-  // It's free, and sells nothing.
+  // It's free.
   claim identical(self, Loft { ..old self, cellar: @cellar, journal: @journal })
-  claim identical(@cellar.sold, old @cellar.sold)
 
   // No drop leaves a bottle to count as older than its label says.
   claim every racked in old @cellar.rack {

@@ -339,7 +339,7 @@ fn Hiring.instructions(self, rack: [Bottle]) -> Instructions {
 
 type Step = play(Move) | hire(Hiring) | dismiss | empty_barrels
 
-fn is_by_hand(event: Event) -> Bool {
+fn is_hands_event(event: Event) -> Bool {
   event is :hand_pressed(_, _)
     | :hand_filled_order(_, _, _, _)
     | :hand_sold_at_market(_, _)
@@ -385,7 +385,7 @@ test "in any game, the hand does just what he's told, and the drops and the coin
       hours += 1
       loft = loft.at(hour(hours))
       expect loft.cellar == expected and loft.hand?.totals == plain?.totals
-      expect loft.journal.unfiled[recorded..].map(record => record.event).filter(is_by_hand)
+      expect loft.journal.unfiled[recorded..].map(record => record.event).filter(is_hands_event)
         == (plain?.events else [])
     }
 

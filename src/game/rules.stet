@@ -46,6 +46,7 @@ spec fn has_hands_turn(before: Loft, after: Loft) -> Bool {
 spec fn shows_no_work(before: Loft, after: Loft) -> Bool {
   identical(after.cellar.pressed, before.cellar.pressed)
     and sells_nothing(before, after)
+    and adds_no_past_label(before, after)
     and after.coins == before.coins
     and identical(after.hand, before.hand)
 }
@@ -119,9 +120,11 @@ spec fn reopens_no_order(before: Loft, after: Loft) -> Bool {
 }
 
 spec fn sells_nothing(before: Loft, after: Loft) -> Bool {
-  after.coins <= before.coins
-    and identical(after.cellar.sold, before.cellar.sold)
-    and after.journal.past_labels.size <= before.journal.past_labels.size
+  after.coins <= before.coins and identical(after.cellar.sold, before.cellar.sold)
+}
+
+spec fn adds_no_past_label(before: Loft, after: Loft) -> Bool {
+  after.journal.past_labels.size <= before.journal.past_labels.size
 }
 
 // Just these bottles have left the rack, their labels are kept as they were, and the player has
