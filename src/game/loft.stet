@@ -1,5 +1,6 @@
 // One player's whole game. Nothing here reads a clock or a disk.
-part hand_work, rules, proofs/checking_in, proofs/hands_turn
+part inheritance, seasons, stages, hand_work, rules
+part proofs/checking_in, proofs/hands_turn, proofs/poured_bottles
 
 import server/store
 import ./blend { Drops, Harvest, drops_per_liter }
@@ -71,155 +72,6 @@ pub type Loft {
 pub Loft is store.Row
 pub Loft is Equal
 
-const inherited_barrels: List<Wood> = [:oak, :chestnut, :acacia, :oak]
-
-// What the preserver pressed in her six years: the season, the barrel and the liters.
-const inherited_pressings: List<(Season, BarrelIndex, Size)> = [
-  (2, 0, 20),
-  (6, 0, 10),
-  (10, 1, 18),
-  (13, 1, 12),
-  (18, 2, 18),
-  (19, 2, 12),
-]
-
-// The loft that a new player takes over, which has something to bottle on their first visit.
-pub fn Loft.inherited(dates: Calendar) -> Loft {
-  claim result.is_fair_start()
-  claim result.season == calendar.arrival and identical(result.calendar, dates)
-
-  var loft = Loft { calendar: dates, season: 0, cellar: Cellar(), journal: Journal() }
-  for made_of in inherited_barrels { loft.cellar.add_barrel(made_of) }
-  for (season, into, liters) in inherited_pressings {
-    invariant loft.is_fair_start() and loft.standing_orders.is_empty() and loft.hand is none
-    invariant loft.season <= calendar.arrival and identical(loft.calendar, dates)
-
-    loft = loft.in_season(season)
-    loft.press(into, liters * drops_per_liter) catch _ { panic("her pressings fit") }
-  }
-
-  Loft { ..loft.in_season(calendar.arrival), journal: Journal() }
-}
-
-// The loft as it stands at `now`. If the clock has been set back, it waits for it to catch up.
-pub fn Loft.at(take self, now: Moment) -> Loft {
-  claim result.season == max(@season, @calendar.season_at(now))
-  claim follows_untouched(self, result)
-  claim result.season > @season or identical(result, self)
-
-  // Whatever is pressed meanwhile goes into a barrel that its fruit was named for.
-  claim before Cellar.press(_, into, harvest, _) {
-    (old self).hand is some(hired) and is_told_to_press(hired, into, harvest)
-  }
-
-  @in_season(@calendar.season_at(now))
-}
-
-// A loft that was brought up to date at some time in between ends up exactly like one that wasn't.
-// The calls that don't return need tallies near 2^56 drops, which is billions of harvests.
-pub proof fn checking_in_changes_nothing(loft: Loft, visit: Moment, end: Moment) {
-  require visit <= end
-  claim if loft.at(visit) returns seen
-      and seen.at(end) returns visited
-      and loft.at(end) returns left_alone {
-    identical(visited, left_alone)
-  }
-
-  waiting_in_two_parts(loft, loft.calendar.season_at(visit), loft.calendar.season_at(end))
-}
-
-fn Loft.has_working_hand(self) -> Bool { @hand is some(hired) and hired.has_turn_after(@season) }
-
-// Whether nothing more can happen until the player makes a move.
-fn Loft.is_at_rest(self) -> Bool { @cellar.is_dry() and not @has_working_hand() }
-
-// The loft as a page shows it at `now`, which isn't for saving. A hand can sell more labels than a
-// request has memory for, so this drops them all but the one that's `traced`.
-pub fn Loft.shown_at(take self, now: Moment, traced: Size? = none) -> Loft {
-  claim shows_no_move(old self, result)
-
-  while @has_working_hand() and @season < @calendar.season_at(now) {
-    invariant shows_no_move(old self, self) and @season >= old @season
-
-    self = @next_season()
-    @journal.keep_labels(@take_labels().filter(label => traced == label.number))
-  }
-
-  @at(now)
-}
-
-const seasons_per_stage = 64
-const label_lines_per_stage = 2_000_000
-
-// A working hand about doubles what a season costs. A stage also saves the label of each bottle
-// that he sells, with a line for each harvest, so it's shorter still if those could be many.
-fn Loft.stage_length(self) -> Int {
-  claim 1 <= result <= 64 and (@has_working_hand() or result == 64)
-
-  if not @has_working_hand() { return seasons_per_stage }
-  bottles = min(@standing_orders.sum(order => Int(order.bottles)), cellar.rack_size)
-  harvests = @cellar.barrels.map(cask => cask.vinegar.blend.parts.size).max() else 0
-  (label_lines_per_stage / max(bottles * harvests, 1)).clamp(1, seasons_per_stage / 2)
-}
-
-// A time partway to `now`, if getting there in one go could take long.
-pub fn Loft.stage_toward(self, now: Moment) -> Moment? {
-  // Each stage gets its length nearer, and no more than that is left to play out after the last.
-  claim if @season >= calendar.arrival {
-    match result {
-      some(partway) => partway < now and @calendar.season_at(partway) == @season + @stage_length()
-      none => @is_at_rest() or @calendar.season_at(now) <= @season + @stage_length()
-    }
-  }
-
-  claim if result is some(partway) { @calendar.season_at(partway) <= @calendar.season_at(now) }
-
-  stage = @calendar.end_of(@season + @stage_length() - 1)
-  if stage < now and not @is_at_rest() { stage } else { none }
-}
-
-fn Loft.in_season(take self, season: Season) -> Loft {
-  claim identical(after_waiting(old self, season), some(result))
-  claim result.season == max(old @season, season)
-  claim follows_untouched(old self, result)
-
-  while @season < season {
-    invariant identical(after_waiting(self, season), after_waiting(old self, season))
-    invariant follows_untouched(old self, self)
-
-    // Every loft comes to rest, so the remainder of a long absence costs nothing.
-    if @is_at_rest() { @season = season } else { self = @next_season() }
-  }
-
-  self
-}
-
-fn Loft.next_season(take self) -> Loft {
-  claim result.season == old @season + 1
-  claim follows_untouched(old self, result)
-
-  if not @cellar.is_dry() { @mature() }
-  @season += 1
-  for order in @standing_orders {
-    invariant follows_untouched(old self, self)
-
-    if order.next_run(@season - 1) == @season { order.run(edit @cellar, edit @journal, @season) }
-  }
-
-  @let_hand_work()
-  self
-}
-
-fn Loft.mature(edit self) {
-  volumes_before = @cellar.barrels.map(cask => cask.volume())
-  evaporated_before = @cellar.evaporated.volume
-  @cellar.mature(@season)
-  @journal.note(@season, :evaporated(@cellar.evaporated.volume - evaporated_before))
-  for index, cask in @cellar.barrels {
-    if cask.volume() == 0 and volumes_before[index] > 0 { @journal.note(@season, :ran_dry(index)) }
-  }
-}
-
 // Hands over the records that have been made since this was last called.
 pub fn Loft.file_records(edit self, keep: fn(Size, Record)) { @journal.file(keep) }
 
@@ -269,21 +121,6 @@ pub fn Loft.pour_back(edit self, into: BarrelIndex, numbers: BottleNumbers) {
   bottles = @cellar.pour_back(into, numbers, @season)
   @journal.note(@season, :poured_back(into, numbers.sorted()))
   @journal.keep_labels(bottles)
-}
-
-// However a loft goes on after a pouring, no list with a poured bottle in it is on the rack, as
-// it has to be to be sold or poured.
-pub proof fn poured_bottle_is_gone_for_good(
-  before: Cellar,
-  poured: Cellar,
-  later: Cellar,
-  into: BarrelIndex,
-  numbers: [BottleNumber],
-  offer: [BottleNumber],
-) {
-  require before.has_on_rack(numbers), cellar.is_pouring(before, poured, into, numbers)
-  require cellar.keeps_its_bottles(before, poured), cellar.keeps_its_bottles(poured, later)
-  claim if any number in offer { numbers.has(number) } { not later.has_on_rack(offer) }
 }
 
 pub fn Loft.leave_standing_order(

@@ -1,5 +1,19 @@
-// Why `checking_in_changes_nothing` holds: `Loft.in_season` as a recursion, and an induction on it.
+// That checking in changes nothing. The proof states `Loft.in_season` as a recursion, and is an
+// induction on that.
 part of loft
+
+// A loft that was brought up to date at some time in between ends up exactly like one that wasn't.
+// The calls that don't return need tallies near 2^56 drops, which is billions of harvests.
+pub proof fn checking_in_changes_nothing(loft: Loft, visit: Moment, end: Moment) {
+  require visit <= end
+  claim if loft.at(visit) returns seen
+      and seen.at(end) returns visited
+      and loft.at(end) returns left_alone {
+    identical(visited, left_alone)
+  }
+
+  waiting_in_two_parts(loft, loft.calendar.season_at(visit), loft.calendar.season_at(end))
+}
 
 // This is none only if `next_season` panics.
 spec fn after_one_season(loft: Loft) -> Loft? {
