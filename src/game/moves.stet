@@ -59,14 +59,19 @@ pub fn Loft.buy_barrel(edit self, made_of: Wood) -> BarrelIndex {
   index
 }
 
+// Refuses a list unless it's of different barrels, which are all in the loft.
+fn Loft.check_barrels(self, barrels: [BarrelIndex]) {
+  if barrels.any(index => index >= @cellar.barrels.size) { fail Refusal.no_such_barrel }
+  if Set.of(barrels).size < barrels.size { fail Refusal.listed_twice }
+}
+
 pub fn Loft.leave_standing_order(
   edit self,
   barrels: [BarrelIndex],
   bottles: BottlesPerRun,
   every_seasons: Interval,
 ) -> StandingOrder {
-  if barrels.any(index => index >= @cellar.barrels.size) { fail Refusal.no_such_barrel }
-  if Set.of(barrels).size < barrels.size { fail Refusal.listed_twice }
+  @check_barrels(barrels)
   if @standing_orders.any(other => other.barrels.any(index => barrels.has(index))) {
     fail Refusal.barrel_in_use
   }
@@ -97,9 +102,9 @@ pub fn Loft.hire(edit self, told: Instructions) -> Hand {
 
   claim if fails { identical(self, old self) }
 
-  barrels = told.press.map(entry => entry.into)
-  if barrels.any(index => index >= @cellar.barrels.size) { fail Refusal.no_such_barrel }
-  if Set.of(barrels).size < barrels.size { fail Refusal.listed_twice }
+  @check_barrels(told.press.map(entry => entry.into))
+
+  // The bottles themselves aren't needed. This refuses any that's listed twice or not on the rack.
   _ = @cellar.pick(told.keep)
 
   hired = Hand { told, hired_in: @season }

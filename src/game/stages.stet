@@ -17,15 +17,21 @@ fn Loft.stage_length(self) -> Int {
 
 // A time partway to `now`, if getting there in one go could take long.
 pub fn Loft.stage_toward(self, now: Moment) -> Moment? {
-  // Each stage gets its length nearer, and no more than that is left to play out after the last.
+  // No stage takes a loft ahead of the clock. Every save has to show that of any loft, by season
+  // (`is_fairly_played`), and saying it here keeps the calendar's division out of the routes'
+  // proofs.
+  claim if result is some(partway) {
+    partway < now and @calendar.season_at(partway) <= @calendar.season_at(now)
+  }
+
+  // Once a game has begun, each stage gets its length nearer, and no more than that is left to play
+  // out after the last.
   claim if @season >= calendar.arrival {
     match result {
-      some(partway) => partway < now and @calendar.season_at(partway) == @season + @stage_length()
+      some(partway) => @calendar.season_at(partway) == @season + @stage_length()
       none => @is_at_rest() or @calendar.season_at(now) <= @season + @stage_length()
     }
   }
-
-  claim if result is some(partway) { @calendar.season_at(partway) <= @calendar.season_at(now) }
 
   stage = @calendar.end_of(@season + @stage_length() - 1)
   if stage < now and not @is_at_rest() { stage } else { none }
