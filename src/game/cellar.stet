@@ -280,34 +280,41 @@ pub fn Cellar.pick(self, numbers: [BottleNumber]) -> List<Bottle> {
   picked
 }
 
-pub fn Cellar.sell(edit self, numbers: [BottleNumber]) {
-  claim identical(@rack, (old @rack).filter(racked => not numbers.has(racked.number)))
+// A sale and a pouring both `pick` their bottles, book what they hold, and end with this. It's
+// given just the rack, since the cellar's books don't balance until it's done.
+fn take_off_rack(edit rack: List<Bottle>, numbers: [BottleNumber]) {
+  claim identical(rack, (old rack).filter(racked => not numbers.has(racked.number)))
+  spec leaving = (old rack).filter(racked => numbers.has(racked.number))
+  claim every harvest: Harvest {
+    rack.sum(racked => racked.drops_of(harvest)) + leaving.sum(label => label.drops_of(harvest))
+      == (old rack).sum(racked => racked.drops_of(harvest))
+  }
+
+  rack.retain(racked => not numbers.has(racked.number))
+}
+
+// Books these bottles as sold, and returns their labels.
+pub fn Cellar.sell(edit self, numbers: [BottleNumber]) -> List<Bottle> {
+  claim succeeds == (old self).has_on_rack(numbers)
+  claim if succeeds {
+    identical(@rack, (old @rack).filter(racked => not numbers.has(racked.number)))
+  }
+
+  claim if fails { identical(self, old self) }
 
   // What's booked as sold is just what those bottles held.
-  spec leaving = (old @rack).filter(racked => numbers.has(racked.number))
-  claim every harvest: Harvest {
-    @sold.drops_of(harvest)
-      == (old @sold).drops_of(harvest) + leaving.sum(racked => racked.drops_of(harvest))
+  claim if succeeds {
+    identical(result, (old @rack).filter(racked => numbers.has(racked.number)))
+      and every harvest: Harvest {
+        @sold.drops_of(harvest)
+          == (old @sold).drops_of(harvest) + result.sum(label => label.drops_of(harvest))
+      }
   }
 
-  var kept = List<Bottle>()
-  for at, racked in @rack {
-    invariant identical(kept, @rack[..at].filter(seen => not numbers.has(seen.number)))
-    invariant every harvest: Harvest {
-      @sold.drops_of(harvest) + kept.sum(seen => seen.drops_of(harvest))
-        == (old @sold).drops_of(harvest) + @rack[..at].sum(seen => seen.drops_of(harvest))
-    }
-
-    invariant every harvest: Harvest {
-      @sold.drops_of(harvest)
-        == (old @sold).drops_of(harvest)
-          + @rack[..at].filter(seen => numbers.has(seen.number)).sum(seen => seen.drops_of(harvest))
-    }
-
-    if numbers.has(racked.number) { @sold.mix_in(racked.vinegar.blend) } else { kept.push(racked) }
-  }
-
-  @rack = kept
+  bottles = @pick(numbers)
+  for label in bottles { @sold.mix_in(label.vinegar.blend) }
+  take_off_rack(edit @rack, numbers)
+  bottles
 }
 
 pub fn Cellar.bottles_poured_in(self, season: Season) -> Size {
@@ -383,11 +390,6 @@ pub fn Cellar.pour_back(
   contents = bottle.contents_of(bottles)
   @barrels[into].mix_in(contents)
   @poured_back.mix_in(contents.blend)
-  @rack.retain(racked => not numbers.has(racked.number))
-  prove every harvest: Harvest {
-    @rack.sum(racked => racked.drops_of(harvest)) + contents.blend.drops_of(harvest)
-      == (old @rack).sum(racked => racked.drops_of(harvest))
-  }
-
+  take_off_rack(edit @rack, numbers)
   bottles
 }

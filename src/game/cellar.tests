@@ -49,6 +49,19 @@ test "a few young drops go into the first bottles of a batch, one each" {
   expect cellar.barrels[0].drops_of(9) == 0
 }
 
+test "a sale takes just the bottles that are listed, or none if one of them can't be picked" {
+  var cellar = two_barrels()
+  _ = cellar.press(0, 1, 20_000)
+  _ = cellar.fill_bottles(0, 3, 4)
+  before = copy cellar
+  expect cellar.sell([1, 1]) fails :listed_twice
+  expect cellar.sell([1, 4]) fails :not_on_rack
+  expect cellar == before
+
+  expect cellar.sell([3, 1]) == [before.rack[0], before.rack[2]]
+  expect cellar.rack == [before.rack[1]] and cellar.sold == Blend.of(1, 10_000)
+}
+
 test "pouring stops at the barrel's brim, and takes only this season's bottles" {
   var cellar = two_barrels()
   _ = cellar.press(0, 1, 20_000)

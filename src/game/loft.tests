@@ -284,7 +284,7 @@ fn PlainHand.serve(edit self, edit stock: Cellar, posted: Season) -> Bool {
   offer.truncate(order.bottles)
   paid = offer.sum(racked => order.pays_for(racked))
   numbers = offer.map(racked => racked.number).sorted()
-  stock.sell(numbers)
+  _ = stock.sell(numbers)
   @totals.orders_filled += 1
   @totals.bottles_sold += numbers.size
   @totals.earned += paid - paid / 10
@@ -307,7 +307,7 @@ fn PlainHand.go_to_market(edit self, edit stock: Cellar) {
   }
 
   if numbers.is_empty() { return }
-  stock.sell(numbers)
+  _ = stock.sell(numbers)
   @totals.bottles_sold += numbers.size
   @totals.earned += paid
   @events.push(:hand_sold_at_market(numbers.sorted(), paid))

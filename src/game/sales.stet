@@ -7,9 +7,8 @@ pub fn Loft.sell_at_market(edit self, numbers: [BottleNumber], by: Worker = :pla
   claim if succeeds { is_sale(old self, self, numbers, result) }
   claim if fails { identical(self, old self) }
 
-  bottles = @cellar.pick(numbers)
+  bottles = @cellar.sell(numbers)
   earned = bottles.sum(offered => offered.market_price())
-  @cellar.sell(numbers)
   @coins += earned
   @journal.note(@season, match by {
     :player => :sold_at_market(numbers, earned)
@@ -77,7 +76,7 @@ pub fn Loft.fill_order(
   prove paid >= listed
   fee = by.fee_on(paid)
   earned = paid - fee
-  @cellar.sell(numbers)
+  @journal.keep_labels(@cellar.sell(numbers))
   @coins += earned
   @filled_orders.retain(earlier => earlier >= shop.first_open(@season))
   @filled_orders.push(posted)
@@ -86,6 +85,5 @@ pub fn Loft.fill_order(
     :hand => :hand_filled_order(order.customer, numbers, paid, fee)
   })
 
-  @journal.keep_labels(bottles)
   earned
 }

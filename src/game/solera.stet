@@ -119,7 +119,7 @@ pub fn StandingOrder.run(self, edit stock: Cellar, edit records: Journal, season
   claim cellar.keeps_every_drop(old stock, stock) and cellar.keeps_its_bottles(old stock, stock)
   claim cellar.is_bottled_in(old stock, stock, season, season)
   claim identical(stock.pressed, old stock.pressed) and identical(stock.sold, old stock.sold)
-  claim identical(stock.poured_back, old stock.poured_back)
+  claim cellar.pours_nothing(old stock, stock)
   claim every racked in old stock.rack {
     any kept in stock.rack { identical(kept, racked) }
   }
