@@ -9,6 +9,7 @@ import ./bottle { Bottle, BottleNumber, bottle_size }
 import ./calendar { Season }
 import ./orchard
 import ./refusal { Refusal }
+import ./stated
 import ./wood { Flavor, Wood }
 
 pub const rack_size = 200
@@ -81,12 +82,12 @@ pub spec fn pours_nothing(before: Cellar, after: Cellar) -> Bool {
     and identical(after.pouring_count, before.pouring_count)
 }
 
-// The season's count rises by one for each bottleful that's poured back, and not past 400. No later
-// season is charged for it.
+// The season's count rises by one for each bottleful that's poured back, and not past the limit. No
+// later season is charged for it.
 pub spec fn counts_its_pouring(before: Cellar, after: Cellar, season: Season) -> Bool {
   added = after.bottles_poured_in(season) - before.bottles_poured_in(season)
-  after.poured_back.volume - before.poured_back.volume == 5000 * added
-    and (added == 0 or after.bottles_poured_in(season) <= 400)
+  after.poured_back.volume - before.poured_back.volume == stated.bottle_drops * added
+    and (added == 0 or after.bottles_poured_in(season) <= stated.bottles_poured_per_season)
     and every later: Season {
       later <= season or after.bottles_poured_in(later) <= before.bottles_poured_in(later)
     }
@@ -331,9 +332,9 @@ pub spec fn Cellar.may_pour_back(
 ) -> Bool {
   into < @barrels.size
     and @has_on_rack(numbers)
-    and @barrels[into].volume() + 5000 * numbers.size <= 600_000
+    and @barrels[into].volume() + stated.bottle_drops * numbers.size <= stated.barrel_drops
     and every racked in @rack { not numbers.has(racked.number) or racked.bottled == season }
-    and @bottles_poured_in(season) + numbers.size <= 400
+    and @bottles_poured_in(season) + numbers.size <= stated.bottles_poured_per_season
 }
 
 // Just these bottles have left the rack, and just this barrel has changed, by what they held.

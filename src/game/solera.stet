@@ -7,6 +7,7 @@ import ./bottle { bottle_size }
 import ./calendar { Season }
 import ./cellar { BarrelIndex, BottleCount, Cellar }
 import ./journal { Journal }
+import ./stated
 
 // A standing order leaves this much in a barrel, so a long absence can't drain its old vinegar.
 pub const reserve: Drops = 10 * drops_per_liter
@@ -108,7 +109,7 @@ fn spare(cask: Barrel) -> Drops { max(cask.volume() - reserve, 0) }
 // No barrel has been drawn to under 10 liters, and one that was already under has lost nothing.
 spec fn is_only_partly_drawn(before: Cellar, after: Cellar) -> Bool {
   after.barrels.size == before.barrels.size and every index, cask in before.barrels {
-    after.barrels[index].volume() >= min(cask.volume(), 200_000)
+    after.barrels[index].volume() >= min(cask.volume(), stated.reserve_drops)
   }
 }
 
@@ -134,10 +135,10 @@ pub fn StandingOrder.run(self, edit stock: Cellar, edit records: Journal, season
 
   // It fills all the bottles that were ordered, as far as the oldest barrel and the rack allow.
   claim if @oldest_first(old stock).first() is some(source) {
-    stock.rack.size - old stock.rack.size == min(
-      Int(@bottles),
-      min(max((old stock).barrels[source].volume() - 200_000, 0) / 5000, 200 - old stock.rack.size),
-    )
+    over_reserve = max((old stock).barrels[source].volume() - stated.reserve_drops, 0)
+    rack_room = stated.bottles_per_rack - old stock.rack.size
+    stock.rack.size - old stock.rack.size
+      == min(Int(@bottles), min(over_reserve / stated.bottle_drops, rack_room))
   }
 
   row = @oldest_first(stock)

@@ -7,6 +7,7 @@ const label_lines_per_stage = 2_000_000
 // A working hand about doubles what a season costs. A stage also saves the label of each bottle
 // that he sells, with a line for each harvest, so it's shorter still if those could be many.
 fn Loft.stage_length(self) -> Int {
+  // The 64 is written out, so that a slip in the constant above fails the proof.
   claim 1 <= result <= 64 and (@has_working_hand() or result == 64)
 
   if not @has_working_hand() { return seasons_per_stage }
