@@ -24,6 +24,7 @@ import ./api/overview
 import ./api/records
 import ./api/selling
 import ./api/standing_orders
+import ./api/timing
 import ./api/visit
 import ./game/calendar
 import ./game/cellar { Cellar }
@@ -51,9 +52,9 @@ claim never uses members.remove_account except [accounts.leave]
 fn add_routes(edit router: http.Router<Text>) {
   accounts.add_routes(edit router)
 
-  // With a time limit of their own, these routes' `cpu` limits only each stretch of work, and not
-  // the whole of a long absence. Nor does a core then refuse the ninth long look of a crowd.
-  router.with(http.Options { time_limit: 30s, cpu: 750ms }, group => {
+  // These may have a long absence to play out. api/timing.stet explains their limits.
+  limits = http.Options { time_limit: timing.request_time, cpu: timing.cpu_at_a_stretch }
+  router.with(limits, group => {
     overview.add_routes(edit group)
     barrels.add_routes(edit group)
     books.add_routes(edit group)

@@ -1,7 +1,7 @@
-// How a route gets at the caller's loft.
+// How a route gets at the caller's loft. timing.stet says how a request's time is spent, and why
+// each check of it is needed.
 import error
 import json { Json }
-import tasks
 import server/http { Request, Response, SignedIn }
 import server/marks
 import server/slots
@@ -9,6 +9,7 @@ import /src/access { Player }
 import /src/game/loft { Loft }
 import /src/game/refusal { Refusal }
 import /src/state { State, database }
+import ./timing { Cutoff }
 
 // Shows the loft as it stands now. Looking saves nothing.
 pub fn look<T: Json + Owned>(
@@ -32,10 +33,6 @@ pub fn look_up<T: Json + Owned>(
   database.read(request, state => http.json_of(200, find(access.viewer_for(caller), state, now)))
 }
 
-// No change begins with less than this left of its request's time. Even the heaviest takes far
-// less, but if time ran out in the middle of it, the server would end the request with `unsure`.
-const time_for_a_change = 5s
-
 // Makes a move in the loft as it stands now, and saves it unless the game refuses it or there's no
 // time to catch up.
 pub fn play(
@@ -43,44 +40,29 @@ pub fn play(
   request: Request,
   make_move: pure fn(edit Loft) -> Response fails Refusal,
 ) -> Response {
-  cutoff = Clock.monotonic() + tasks.deadline_left() - time_for_a_change
+  cutoff = Cutoff.of_this_request()
   in_turn(caller, () => {
     catch_up(caller, cutoff)
-
-    // This is tried even after the cutoff, so that a repeat of a move still gets its first answer.
-    database.write(request, caller, (state, tx) => {
-      if Clock.monotonic() >= cutoff { fail catching_up() }
-      player = access.writer_for(tx)
-      var loft = player.loft(state, tx.now)
-      response = make_move(edit loft) catch reason { fail http_error(reason) }
-      player.save(edit state, loft)
-      response
-    })
+    save_move(caller, request, cutoff, make_move)
   }) catch failure {
-    // A change can also wait out all of the request's time, as behind a slow disk.
-    if failure.cause is :slow and failure.had_no_effect() { fail catching_up() }
-    fail failure
+    fail if timing.timed_out_in_queue(failure) { timing.still_catching_up() } else { failure }
   }
-}
-
-fn catching_up() -> error.Error {
-  error.new(429, "Your loft is still catching up. Try again.", code: "busy")
 }
 
 // A move holds its player's turn until it's saved, and a look reads the clock in a turn of its own.
 // So a look has every move that's dated before it, and the seasons that it plays out are final.
 fn in_turn<T>(caller: SignedIn<Text>, act: fn() -> T fails error.Error) -> T {
-  slots.run_when_free("loft {caller.id}", () => 1, 20s, act)
-    else fail error.new(429, "Your last move is still being saved.", code: "busy")
+  slots.run_when_free("loft {caller.id}", () => 1, timing.longest_wait_for_turn, act)
+    else fail timing.still_saving()
 }
 
 // Saves most of a long absence in stages, each a change of its own. Playing it out in one could
 // hold up other players, and pass the time limit on a change, so that this one could never move
 // again. A stage is just a check-in, so it makes no difference to the game.
-fn catch_up(caller: SignedIn<Text>, cutoff: MonotonicTime) {
-  while Clock.monotonic() < cutoff and is_far_behind(caller) {
+fn catch_up(caller: SignedIn<Text>, cutoff: Cutoff) {
+  while not cutoff.has_passed() and is_far_behind(caller) {
     database.change(caller, (state, tx) => {
-      if Clock.monotonic() >= cutoff { return }  // It has waited behind other players' changes.
+      if cutoff.has_passed() { return }
       player = access.writer_for(tx)
       loft = player.saved_loft(state)
       if loft.stage_toward(tx.now) is some(stage) { player.save(edit state, loft.at(stage)) }
@@ -91,6 +73,24 @@ fn catch_up(caller: SignedIn<Text>, cutoff: MonotonicTime) {
 // This doesn't use `database.read`, which ends the whole request if too many reads are waiting.
 fn is_far_behind(caller: SignedIn<Text>) -> Bool {
   access.viewer_for(caller).saved_loft(database.state()).stage_toward(Clock.now()) is not none
+}
+
+// Plays out what's left of the absence, and makes the move, as one change. A repeat under an
+// Idempotency-Key gets its first answer in place of that, even after the cutoff.
+fn save_move(
+  caller: SignedIn<Text>,
+  request: Request,
+  cutoff: Cutoff,
+  make_move: pure fn(edit Loft) -> Response fails Refusal,
+) -> Response {
+  database.write(request, caller, (state, tx) => {
+    if cutoff.has_passed() { fail timing.still_catching_up() }
+    player = access.writer_for(tx)
+    var loft = player.loft(state, tx.now)
+    response = make_move(edit loft) catch reason { fail http_error(reason) }
+    player.save(edit state, loft)
+    response
+  })
 }
 
 fn http_error(reason: Refusal) -> error.Error {
