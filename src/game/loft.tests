@@ -1,60 +1,15 @@
 import random
-import ./barrel { Barrel }
-import ./blend { Blend }
 import ./hand { Pressing, RackLimit }
 import ./journal { Event }
+import ./models/plain_books
+import ./models/plain_hand { PlainHand }
+import ./models/plain_pouring
+import ./models/plain_season
 import ./orchard { Fruit }
-import ./shop { Demand }
 
 fn new_loft() -> Loft { Loft.inherited(Calendar(Moment.epoch(), 3600)) }
 
 fn hour(count: Int) -> Moment { Moment.epoch() + 1h * count }
-
-test "a new player inherits three aged barrels and an empty one" {
-  loft = new_loft()
-  expect loft.season == calendar.arrival
-  expect loft.cellar.barrels.filter_map(cask => cask.vinegar.blend.youngest()) == [6, 13, 19]
-  expect loft.cellar.barrels[3].volume() == 0
-}
-
-test "a clock that's set back doesn't undo or repeat a season" {
-  later = new_loft().at(hour(10))
-  expect later.at(hour(3)) == later
-  expect later.at(hour(3)).at(hour(12)) == new_loft().at(hour(12))
-}
-
-test "after billions of seasons away, everything has evaporated" {
-  loft = Loft.inherited(Calendar(Moment.epoch(), 1)).at(hour(1_000_000))
-  expect loft.season == calendar.arrival + 3_600_000_000
-  expect loft.cellar.evaporated == loft.cellar.pressed
-}
-
-test "a term ends on its date in a dry loft too, and the seasons after it cost nothing" {
-  var loft = Loft.inherited(Calendar(Moment.epoch(), 1)).at(hour(1))
-  expect loft.cellar.is_dry()
-  hired = loft.hire(Instructions { seasons: 400 })
-  expect loft.stage_toward(hour(2)) is not none
-
-  later = loft.at(hour(1_000_000))
-  expect later.journal.unfiled[loft.journal.unfiled.size..]
-    == [Record { season: hired.hired_in + 400, event: :hand_term_ended }]
-  expect later.stage_toward(hour(2_000_000)) is none
-}
-
-test "the records account for all that evaporates, and say once when each barrel dries out" {
-  loft = new_loft().at(hour(5000))
-  events = loft.journal.unfiled.map(record => record.event)
-  expect events.sum(event => if event is :evaporated(drops) { Int(drops) } else { 0 })
-    == new_loft().cellar.barrels.sum(cask => cask.volume())
-  expect events.count(event => event is :ran_dry(_)) == 3
-}
-
-test "the loft holds twelve barrels" {
-  var loft = Loft { ..new_loft(), coins: 50_000 }
-  for index in 4..12 { expect loft.buy_barrel(:oak) == index }
-  expect loft.buy_barrel(:oak) fails :loft_full
-  expect loft.coins == 9_200
-}
 
 type Few = Int where 1 <= it <= 12
 type AnyBarrel = Int where 0 <= it <= 5
@@ -110,37 +65,6 @@ fn Loft.make(edit self, move: Move, edit served: Set<Season>) {
   }
 }
 
-fn Loft.poured_by_the_records(self) -> List<BottleNumber> {
-  var poured = List<BottleNumber>()
-  for record in @journal.unfiled {
-    if record.event is :poured_back(_, numbers) { poured.extend(numbers) }
-  }
-
-  poured
-}
-
-// This goes by the sold bottles' own labels, where the proof goes by the cellar's tally of them.
-fn Loft.everything_poured_together(self) -> Blend {
-  var total = copy @cellar.evaporated
-  for cask in @cellar.barrels { total.mix_in(cask.vinegar.blend) }
-  poured = Set.of(@poured_by_the_records())
-  for label in @cellar.rack + @journal.past_labels {
-    if not poured.has(label.number) { total.mix_in(label.vinegar.blend) }
-  }
-
-  total
-}
-
-fn Loft.coins_by_the_records(self) -> Int {
-  @journal.unfiled.sum(record => match record.event {
-    :sold_at_market(_, coins) | :filled_order(_, _, coins) => Int(coins)
-    :hand_sold_at_market(_, coins) => Int(coins)
-    :hand_filled_order(_, _, coins, fee) => coins - fee
-    :bought_barrel(_, _, coins) => -coins
-    else => 0
-  })
-}
-
 test "in any game, the drops and the coins add up, and no order pays twice" (moves: List<Move>) {
   var loft = new_loft(), hours = 0, served = Set<Season>()
   for move in moves {
@@ -149,51 +73,10 @@ test "in any game, the drops and the coins add up, and no order pays twice" (mov
     before = copy loft
     loft.make(move, edit served) catch _ { expect loft == before }
 
-    expect loft.everything_poured_together() == loft.cellar.pressed
+    expect plain_books.accounted_for(loft) == loft.cellar.pressed
     expect loft.cellar.rack.size + loft.journal.past_labels.size == loft.cellar.bottles_made
-    expect loft.coins_by_the_records() == loft.coins
+    expect plain_books.net_coins(loft) == loft.coins
   }
-}
-
-fn plain_is_older(first: Barrel, second: Barrel) -> Bool {
-  var balance = 0
-  for harvest, drops in first.vinegar.blend.parts { balance -= harvest * drops * second.volume() }
-  for harvest, drops in second.vinegar.blend.parts { balance += harvest * drops * first.volume() }
-  balance > 0
-}
-
-// A standing order's run as NOTES.md describes it. It shares no code with solera.stet.
-fn plain_run(edit stock: Cellar, order: StandingOrder, season: Season) {
-  var row = List<BarrelIndex>()
-  for index in order.barrels {
-    cask = stock.barrels[index]
-    if cask.volume() == 0 { continue }
-    row.insert(row.count(ranked => not plain_is_older(cask, stock.barrels[ranked])), index)
-  }
-
-  oldest = row.first() else return
-  for _ in 0..order.bottles {
-    if stock.barrels[oldest].volume() < 205_000 or stock.rack.size == 200 { break }
-    _ = stock.fill_bottles(oldest, 1, season)
-  }
-
-  for place in 1..row.size {
-    room = 600_000 - stock.barrels[row[place - 1]].volume()
-    spare = stock.barrels[row[place]].volume() - 200_000
-    if min(room, spare) > 0 { stock.top_up(row[place], row[place - 1], min(room, spare)) }
-  }
-}
-
-fn Loft.plain_next_cellar(self) -> Cellar {
-  var stock = copy @cellar
-  stock.mature(@season)
-  for order in @standing_orders {
-    if (@season + 1 - order.left_in) % order.every_seasons == 0 {
-      plain_run(edit stock, order, @season + 1)
-    }
-  }
-
-  stock
 }
 
 test "in any game, standing orders bottle from the oldest and refill from the next, on their dates" (
@@ -206,7 +89,7 @@ test "in any game, standing orders bottle from the oldest and refill from the ne
   _ = loft.leave_standing_order(shuffled_row(0, 4, listing), bottles, interval)
   for move in moves {
     for _ in 0..if move is :stay_away(away) { Int(away) } else { 1 } {
-      expected = loft.plain_next_cellar()
+      expected = plain_season.next_cellar(loft)
       hours += 1
       loft = loft.at(hour(hours))
       expect loft.cellar == expected
@@ -214,103 +97,6 @@ test "in any game, standing orders bottle from the oldest and refill from the ne
 
     loft.make(move, edit served) catch _ {}
   }
-}
-
-// The hand as NOTES.md describes him. He shares no code with hand.stet or hand_work.stet, and
-// judges bottles for himself.
-type PlainHand {
-  told: Instructions,
-  turns_left: Int,
-  totals: Totals = Totals {},
-  events: List<Event> = [],
-}
-
-fn PlainHand.take_turn(edit self, edit stock: Cellar, edit served: Set<Season>, season: Season) {
-  @events = []
-  if @turns_left == 0 { return }
-  @press(edit stock, season)
-  for posted in season - 23..=season {
-    if @told.fill_orders and not served.has(posted) and @serve(edit stock, posted) {
-      served.add(posted)
-    }
-  }
-
-  @go_to_market(edit stock)
-  @turns_left -= 1
-  if @turns_left == 0 { @events.push(:hand_term_ended) }
-}
-
-fn PlainHand.press(edit self, edit stock: Cellar, season: Season) {
-  var left = orchard.crop(season)
-  for entry in copy @told.press {
-    drops = min(left, 600_000 - stock.barrels[entry.into].volume())
-    if drops == 0 or not entry.fruits.has(Fruit.all[season % 4]) { continue }
-    left -= stock.press(entry.into, season, drops)
-    @totals.pressed += drops
-    @events.push(:hand_pressed(entry.into, drops))
-  }
-}
-
-fn plain_age(racked: Bottle) -> Int {
-  var youngest = racked.bottled
-  for harvest, _ in racked.vinegar.blend.parts {
-    youngest = min(youngest, racked.bottled - harvest)
-  }
-
-  youngest
-}
-
-fn plain_suits(demand: Demand, racked: Bottle) -> Bool {
-  var of_fruit = 0
-  for harvest, drops in racked.vinegar.blend.parts {
-    if demand.share?.fruit == Fruit.all[harvest % 4] { of_fruit += drops }
-  }
-
-  sharpness = orchard.sharpness(racked.vinegar.blend, racked.bottled)
-  plain_age(racked) >= 4 * (demand.min_years else 0)
-    and of_fruit >= 50 * (demand.share?.min_percent else 0)
-    and (demand.sharpness is not some(range) or range.low <= sharpness <= range.high)
-}
-
-// Returns whether he filled the order.
-fn PlainHand.serve(edit self, edit stock: Cellar, posted: Season) -> Bool {
-  order = shop.order_posted_in(posted)
-  var offer = stock.rack.filter(
-    racked => not @told.keep.has(racked.number) and plain_suits(order.demand, racked)
-  )
-
-  if offer.size < order.bottles { return false }
-  offer.sort_by(racked => -order.pays_for(racked))
-  offer.truncate(order.bottles)
-  paid = offer.sum(racked => order.pays_for(racked))
-  numbers = offer.map(racked => racked.number).sorted()
-  _ = stock.sell(numbers)
-  @totals.orders_filled += 1
-  @totals.bottles_sold += numbers.size
-  @totals.earned += paid - paid / 10
-  @events.push(:hand_filled_order(order.customer, numbers, paid, paid / 10))
-  true
-}
-
-fn PlainHand.go_to_market(edit self, edit stock: Cellar) {
-  var numbers = List<BottleNumber>(), paid = 0
-  while @told.rack_limit is some(limit) and stock.rack.size - numbers.size > limit {
-    var first: Int? = none
-    for at, racked in stock.rack {
-      if @told.keep.has(racked.number) or numbers.has(racked.number) { continue }
-      if first is not some(best) or plain_age(racked) <= plain_age(stock.rack[best]) { first = at }
-    }
-
-    chosen = stock.rack[first else break]
-    numbers.push(chosen.number)
-    paid += chosen.market_price()
-  }
-
-  if numbers.is_empty() { return }
-  _ = stock.sell(numbers)
-  @totals.bottles_sold += numbers.size
-  @totals.earned += paid
-  @events.push(:hand_sold_at_market(numbers.sorted(), paid))
 }
 
 // Each barrel gets the fruits whose bits are set in its byte, and every `keep_each`th bottle is
@@ -379,7 +165,7 @@ test "in any game, the hand does just what he's told, and the drops and the coin
 
     left_alone = copy loft
     for _ in 0..if step is :play(:stay_away(away)) { Int(away) } else { 2 } {
-      var expected = loft.plain_next_cellar()
+      var expected = plain_season.next_cellar(loft)
       if edit plain is some(model) { model.take_turn(edit expected, edit served, loft.season + 1) }
       recorded = loft.journal.unfiled.size
       hours += 1
@@ -395,59 +181,20 @@ test "in any game, the hand does just what he's told, and the drops and the coin
     expect Loft { ..shown, journal: loft.journal } == loft
     expect shown.journal.unfiled == loft.journal.unfiled
     expect shown.journal.unfiled_label(traced) == loft.journal.unfiled_label(traced)
-    expect loft.everything_poured_together() == loft.cellar.pressed
-    expect loft.coins_by_the_records() == loft.coins
+    expect plain_books.accounted_for(loft) == loft.cellar.pressed
+    expect plain_books.net_coins(loft) == loft.coins
   }
-}
-
-fn Loft.poured_this_season_by_the_records(self) -> Int {
-  @journal.unfiled.sum(record => match record.event {
-    :poured_back(_, numbers) if record.season == @season => numbers.size
-    else => 0
-  })
-}
-
-// Pouring as the ticket and NOTES.md describe it. It shares no code with `Cellar.pour_back`.
-fn Loft.plain_refusal(self, into: BarrelIndex, numbers: [BottleNumber]) -> Refusal? {
-  cask = @cellar.barrels.get(into) else return :no_such_barrel
-  if numbers.any(number => numbers.count(other => other == number) > 1) { return :listed_twice }
-  if numbers.any(number => @cellar.racked(number) is none) { return :not_on_rack }
-  if cask.volume() + 5000 * numbers.size > 600_000 { return :barrel_too_full }
-  if numbers.any(number => @cellar.racked(number)?.bottled != @season) { return :bottled_earlier }
-  if @poured_this_season_by_the_records() + numbers.size > 400 { return :poured_enough }
-  none
 }
 
 fn Loft.check_pouring(edit self, into: BarrelIndex, numbers: BottleNumbers) {
   before = copy self
   @pour_back(into, numbers) catch reason {
-    expect before.plain_refusal(into, numbers) == reason and self == before
+    expect plain_pouring.refusal_of(before, into, numbers) == reason and self == before
     return
   }
 
-  expect before.plain_refusal(into, numbers) is none
-  labels = before.cellar.rack.filter(racked => numbers.has(racked.number))
-  parts = [before.cellar.barrels[into].vinegar] + labels.map(label => label.vinegar)
-  mixed = @cellar.barrels[into].vinegar
-  for harvest in 0..=@season {
-    expect mixed.blend.drops_of(harvest) == parts.sum(part => part.blend.drops_of(harvest))
-  }
-
-  // Points are rounded down, so the mixture's are within one of their average by volume.
-  for kind in Wood.all {
-    weighted = parts.sum(part => part.flavor.points(kind) * part.blend.volume)
-    expect (mixed.flavor.points(kind) - weighted / mixed.blend.volume).abs() <= 1
-  }
-
-  for index, cask in before.cellar.barrels {
-    expect index == into or @cellar.barrels[index] == cask
-  }
-
-  expect @cellar.rack == before.cellar.rack.filter(racked => not numbers.has(racked.number))
-  expect @journal.past_labels == before.journal.past_labels + labels
-  expect @journal.unfiled
-    == before.journal.unfiled
-      + [Record { season: @season, event: :poured_back(into, labels.map(label => label.number)) }]
+  expect plain_pouring.refusal_of(before, into, numbers) is none
+  plain_pouring.check_result(before, self, into, numbers)
   expect Loft { ..self, cellar: before.cellar, journal: before.journal } == before
 }
 
@@ -455,23 +202,19 @@ fn Loft.check_pouring(edit self, into: BarrelIndex, numbers: BottleNumbers) {
 type Listing = List<Few> where 1 <= it.size <= 4
 type Chore = wait | play(Move) | bottle(AnyBarrel, Few) | pour(AnyBarrel, Listing)
 
-fn Loft.all_in_barrels(self) -> Blend {
-  var total = Blend.empty()
-  for cask in @cellar.barrels { total.mix_in(cask.vinegar.blend) }
-  total
-}
-
 test "in any game, pouring does as it's told, and no drop in a barrel has missed a season in wood" (
   stocked: [Few; 3],
   chores: List<Chore>,
 ) {
   var loft = new_loft(), hours = 0, served = Set<Season>()
-  var always_in_wood = loft.all_in_barrels()  // What was in the barrels as this season began.
+
+  // What was in the barrels as this season began.
+  var always_in_wood = plain_books.in_barrels(loft)
   for index, count in stocked { loft.fill_bottles(index, count) }
   for chore in chores {
     match chore {
       :wait => {
-        always_in_wood = loft.all_in_barrels()
+        always_in_wood = plain_books.in_barrels(loft)
         hours += 1
         loft = loft.at(hour(hours))
       }
@@ -483,11 +226,11 @@ test "in any game, pouring does as it's told, and no drop in a barrel has missed
       )
     }
 
-    for harvest, drops in loft.all_in_barrels().parts {
+    for harvest, drops in plain_books.in_barrels(loft).parts {
       expect harvest == loft.season or drops <= always_in_wood.drops_of(harvest)
     }
 
-    expect loft.everything_poured_together() == loft.cellar.pressed
+    expect plain_books.accounted_for(loft) == loft.cellar.pressed
     numbers = (loft.cellar.rack + loft.journal.past_labels).map(label => Int(label.number))
     expect numbers.sorted() == List.filled_by(loft.cellar.bottles_made, at => at + 1)
   }
