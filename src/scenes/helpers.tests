@@ -136,8 +136,9 @@ pub fn records_of_hand(player: TestClient) -> List<Text> {
   latest_records(player, 200).filter(record => record.contains("cellar hand"))
 }
 
-// All that a player can read of their game, less any of the loft's fields that are in `except`.
-pub fn whole_game(player: TestClient, except: [Str] = []) -> List<Text> {
+// All that a player can read of their game, less any of the loft's fields that are in `except`. It
+// has the label of the bottle that's `traced`.
+pub fn whole_game(player: TestClient, except: [Str] = [], traced: Int = 1) -> List<Text> {
   shown = json.parse(page_at(player, "/loft"))
   var seen = List<Text>()
   for field in shown.root().entries() {
@@ -148,9 +149,10 @@ pub fn whole_game(player: TestClient, except: [Str] = []) -> List<Text> {
     seen.push(page_at(player, path))
   }
 
-  // With an empty rack, there may never have been a first bottle.
-  has_bottles = shown.at("bottles_on_rack").int() > 0
-  seen.push(if has_bottles { page_at(player, "/bottles/1") } else { player.get("/bottles/1").body })
+  // With an empty rack, there may never have been a bottle to trace.
+  label = player.get("/bottles/{traced}")
+  expect label.status() == 200 or shown.at("bottles_on_rack").int() == 0
+  seen.push(label.body)
   seen
 }
 

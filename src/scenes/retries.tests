@@ -49,9 +49,8 @@ test "whatever fails, each bottle is either on the rack or in the barrel, and ke
     for at, reply in replies { expect reply.end is not :status(200) or not left.has(at + 1) }
     expect ann.get("/loft").json_at("barrels.3.ml") == "{250 * (3 - left.size)}.00"
 
-    expect tasks
-      .map_index(3, at => pour(with_key(ann, "pour-{at}"), 4, [at + 1]))
-      .all(reply => reply.status() == 200)
+    retries = tasks.map_index(3, at => pour(with_key(ann, "pour-{at}"), 4, [at + 1]))
+    expect retries.all(reply => reply.status() == 200)
     expect ann.get("/loft").json_at("barrels.3.ml") == "750.00" and record_count(ann) == 4
     expect [1, 2, 3].map(number => ann.get("/bottles/{number}").body) == labels
   })
@@ -66,7 +65,7 @@ test "whatever fails, a hand's sales are made once, however his player's next mo
 
     // This is long enough that a stage is saved before a move, and well clear of a season's turn.
     move_clock(70h + 30m)
-    (shown, label) = (whole_game(ann, except: ["hand"]), ann.get("/bottles/11").body)
+    shown = whole_game(ann, except: ["hand"], traced: 11)
     (offered, _, _) = simulate(
       () => tasks.all(
         () => sell_at_market(ann, [11]),
@@ -76,7 +75,6 @@ test "whatever fails, a hand's sales are made once, however his player's next mo
     )
 
     expect offered.end is not :status(200)
-    expect whole_game(ann, except: ["hand"]) == shown
-    expect ann.get("/bottles/11").body == label and rack_of(ann).has(20)
+    expect whole_game(ann, except: ["hand"], traced: 11) == shown and rack_of(ann).has(20)
   })
 }
